@@ -1,0 +1,55 @@
+// Splits a control file into lines, and says what each one is (Policy 5.1).
+import ./problems { Problem, Reason }
+
+pub const horizontal_space = ascii_set(" \t")
+
+pub type Line =
+  | blank
+  | comment(Str)
+  | field(name: Str, value: Str)  // The value has no space around it.
+  | continuation(Str)             // The whole line, with its indentation.
+  | unreadable(Reason)
+
+fn is_field_name(name: Str) -> Bool {
+  not name.is_empty() and not name.starts_with("-") and name.bytes.all(byte => byte is '!'..='~')
+}
+
+fn classify(text: Str) -> Line {
+  if text.trim_chars(horizontal_space).is_empty() { return :blank }
+  if text.starts_with("#") { return :comment(text) }
+  if horizontal_space.has(text[0]) { return :continuation(text) }
+  if text.starts_with("-----BEGIN PGP ") { return :unreadable(:signed_file) }
+
+  (name, some(value)) = text.cut(':') else return :unreadable(:missing_colon)
+  if not is_field_name(name) { return :unreadable(:bad_field_name(name)) }
+  :field(name, value.trim_chars(horizontal_space))
+}
+
+// The line at index i is line number i + 1.
+pub fn split(text: Str) -> List<Line> { text.lines().map(line => classify(line)) }
+
+// Finds the lines whose bytes couldn't be copied faithfully. They are still read as well as they
+// can be, so that a bad byte doesn't hide the line's other mistakes.
+pub fn check_encoding(input: [u8]) -> List<Problem> {
+  var problems = List<Problem>(), line = 0, start = 0
+  for bytes in input.split('\n') {
+    line += 1
+    if bytes.utf8() is none { problems.push(Problem { line, reason: :not_utf8 }) }
+    if bytes.find('\r') is some(at) and not input[start + at..].starts_with("\r\n") {
+      problems.push(Problem { line, reason: :stray_carriage_return })
+    }
+
+    start += bytes.size + 1
+  }
+
+  problems
+}
+
+pub fn check_syntax(lines: [Line]) -> List<Problem> {
+  var problems = List<Problem>()
+  for index, line in lines {
+    if line is :unreadable(reason) { problems.push(Problem { line: index + 1, reason }) }
+  }
+
+  problems
+}

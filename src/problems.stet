@@ -1,0 +1,21 @@
+// What can be wrong with a control file, and how each mistake is worded.
+
+pub data Problem { line: Int, reason: Reason }
+
+pub type Reason =
+  | not_utf8
+  | stray_carriage_return
+  | signed_file
+  | missing_colon
+  | bad_field_name(Text)
+
+pub fn Reason.message(self) -> Text {
+  match self {
+    :not_utf8 => "the line isn't valid UTF-8"
+    :stray_carriage_return => "a carriage return may only come just before a line feed"
+    :signed_file => "signed files aren't supported, since tidying would break the signature"
+    :missing_colon => "expected 'Name: value', or an indented continuation line"
+    :bad_field_name(name) =>
+      "'{name}' isn't a field name, which is printable ASCII with no spaces and no leading '-'"
+  }
+}
