@@ -2,8 +2,12 @@
 import server/scenarios { CommandResult, run_command }
 
 fn with_tool(scene: fn()) {
-  files = [("good", "Package: foo\n"), ("bad", "Package foo\n\n-A: b\n")]
-  scenarios.run(main, autostart: false, files: files.map(x => (x.0, x.1.bytes)), scene)
+  scenarios.run(
+    main,
+    autostart: false,
+    files: [("good", "Package:foo"), ("bad", "Package foo\n\n-A: b\n")],
+    scene,
+  )
 }
 
 test "reads a file or standard input" with scenarios {

@@ -8,6 +8,8 @@ pub type Reason =
   | signed_file
   | missing_colon
   | bad_field_name(Text)
+  | duplicate_field(name: Text, first_line: Int)
+  | no_fields
 
 pub fn Reason.message(self) -> Text {
   match self {
@@ -17,5 +19,7 @@ pub fn Reason.message(self) -> Text {
     :missing_colon => "expected 'Name: value', or an indented continuation line"
     :bad_field_name(name) =>
       "'{name}' isn't a field name, which is printable ASCII with no spaces and no leading '-'"
+    :duplicate_field(name, first_line) => "{name} is already in this stanza, on line {first_line}"
+    :no_fields => "there are no fields, and a control file needs at least one"
   }
 }
