@@ -1,4 +1,5 @@
 // Turns a control file's bytes into a tidied copy, or into a list of all that's wrong with it.
+import ./continuations
 import ./lines
 import ./problems { Problem }
 import ./stanzas { Stanza }
@@ -9,7 +10,8 @@ pub data Rejected { problems: List<Problem> }
 pub fn tidy(input: [u8]) -> Text {
   text = input.utf8_lossy()
   all_lines = lines.split(text)
-  var found = lines.check_encoding(input) + lines.check_syntax(all_lines)
+  var found =
+    lines.check_encoding(input) + lines.check_syntax(all_lines) + continuations.check(all_lines)
   output = tidy_stanzas(stanzas.group(all_lines), edit found)
 
   if found.is_empty() and not all_lines.any(line => line is :field(_, _)) {

@@ -35,3 +35,46 @@ test "a field may appear once in a stanza, however it's capitalized" {
 test "a file needs a field" {
   expect problems_in(each("", "\n \n", "# a\n")) == [Problem { line: 1, reason: :no_fields }]
 }
+
+test "every continuation of a one-line field is reported, even past a comment" {
+  name = each("Package", "VERSION", "Maintainer", "Architecture", "Vcs-Git", "XS-Vcs-Git", "Other")
+  value = each("", " a")
+  expect problems_in("{name}:{value}\n b\n# c\n\t.\nDescription: d\n e\n") == [
+    Problem { line: 2, reason: :must_be_one_line(name) },
+    Problem { line: 4, reason: :must_be_one_line(name) },
+  ]
+}
+
+test "folded, multiline and user-defined fields keep their continuation lines" {
+  name = each(
+    "Uploaders",
+    "Binary",
+    "Dgit",
+    "Tag",
+    "Description",
+    "Changes",
+    "Files",
+    "Checksums-Sha1",
+    "Checksums-Sha256",
+    "Package-List",
+    "Conffiles",
+    "X-Note",
+    "XB-Note",
+  )
+  text = "{name}: z,\n   b,  a \n\tc\n"
+  expect tidy(text) == text
+}
+
+test "a continuation line needs a field above it" {
+  above = each("# a\n# b\n", "Description: a\n\n", "Description: a\n \n", "\n# b\n")
+  expect problems_in("{above} c\n") == [Problem { line: 3, reason: :nothing_to_continue }]
+}
+
+test "a mistake doesn't hide a forbidden continuation line" {
+  expect problems_in(concat(["Package: a\nPackage: ", [u8(0xff)], "\n b\noops\n c\n"])) == [
+    Problem { line: 2, reason: :not_utf8 },
+    Problem { line: 2, reason: :duplicate_field("Package", 1) },
+    Problem { line: 3, reason: :must_be_one_line("Package") },
+    Problem { line: 4, reason: :missing_colon },
+  ]
+}

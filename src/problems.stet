@@ -10,6 +10,8 @@ pub type Reason =
   | bad_field_name(Text)
   | duplicate_field(name: Text, first_line: Int)
   | no_fields
+  | must_be_one_line(name: Text)
+  | nothing_to_continue
 
 pub fn Reason.message(self) -> Text {
   match self {
@@ -21,5 +23,8 @@ pub fn Reason.message(self) -> Text {
       "'{name}' isn't a field name, which is printable ASCII with no spaces and no leading '-'"
     :duplicate_field(name, first_line) => "{name} is already in this stanza, on line {first_line}"
     :no_fields => "there are no fields, and a control file needs at least one"
+    :must_be_one_line(name) => "{name} must fit on one line, so it can't be continued"
+    :nothing_to_continue =>
+      "this indented line has no field to continue (write an empty line in a description as ' .')"
   }
 }
