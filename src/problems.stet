@@ -12,6 +12,9 @@ pub type Reason =
   | no_fields
   | must_be_one_line(name: Text)
   | nothing_to_continue
+  | unexpected(expected: Text, found: Text)
+  | entry_cut_short(expected: Text)
+  | mixed_architectures
 
 pub fn Reason.message(self) -> Text {
   match self {
@@ -26,5 +29,8 @@ pub fn Reason.message(self) -> Text {
     :must_be_one_line(name) => "{name} must fit on one line, so it can't be continued"
     :nothing_to_continue =>
       "this indented line has no field to continue (write an empty line in a description as ' .')"
+    :unexpected(expected, found) => "expected {expected}, but found '{found}'"
+    :entry_cut_short(expected) => "expected {expected}, but the dependency ends here"
+    :mixed_architectures => "either every architecture in the brackets has a '!', or none may"
   }
 }

@@ -1,0 +1,28 @@
+// Cuts the text of a dependency list into words and punctuation.
+import scan
+import ./lines { horizontal_space }
+
+pub data Token { text: Str, line: Int }
+
+const word_ends = ascii_set(" \t,|()[]<>=")
+
+pub fn split(text: Str, line: Int) -> List<Token> {
+  var tokens = List<Token>(), scanner = scan.new(text)
+  loop {
+    scanner.skip_while(horizontal_space)
+    if scanner.is_at_end() { return tokens }
+
+    start = scanner.offset()
+    is_word = not scanner.eat_until_one_of(word_ends).is_empty()
+    is_pair = not is_word
+      and (scanner.eat("<<") or scanner.eat("<=") or scanner.eat(">=") or scanner.eat(">>"))
+    if not is_word and not is_pair { _ = scanner.next() }
+    tokens.push(Token { text: scanner.text_since(start), line })
+  }
+}
+
+fn texts(text: Str) -> Text { split(text, 1).map(token => token.text).join(" ") }
+
+expect texts("a:any(>=1:2~)[!x\ty]<p><q>|é,") == "a:any ( >= 1:2~ ) [ !x y ] < p > < q > | é ,"
+expect texts(" (=>1) (<<<2)") == "( = > 1 ) ( << < 2 )"
+expect texts(" \t") == ""
