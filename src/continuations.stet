@@ -8,7 +8,7 @@ import ./problems { Problem, Reason }
 fn refusal(owner: Line) -> Reason? {
   match owner {
     :blank => :nothing_to_continue
-    :field(name, _) if not fields.kind_of(name).may_continue => :must_be_one_line(name)
+    :field(name, _) if not fields.kind_of(name).may_continue() => :must_be_one_line(name)
     else => none
   }
 }

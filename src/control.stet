@@ -1,5 +1,7 @@
 // Turns a control file's bytes into a tidied copy, or into a list of all that's wrong with it.
 import ./continuations
+import ./dependencies
+import ./fields
 import ./lines
 import ./problems { Problem }
 import ./stanzas { Stanza }
@@ -33,6 +35,10 @@ fn tidy_stanzas(all_stanzas: [Stanza], edit found: List<Problem>) -> Text {
     if index > 0 { output.add("\n") }
     for comment in stanza.comments { output.add("{comment}\n") }
     for field in stanza.fields {
+      if fields.kind_of(field.name) is :relationship(kind) {
+        _ = dependencies.parse(field, kind, edit found)
+      }
+
       for line in field.unchanged_lines() { output.add("{line}\n") }
     }
   }

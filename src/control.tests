@@ -78,3 +78,48 @@ test "a mistake doesn't hide a forbidden continuation line" {
     Problem { line: 4, reason: :missing_colon },
   ]
 }
+
+test "each broken dependency is reported on its own line" {
+  expect problems_in("Package: p\nDepends: a |,\n# c\n ok, b\n c, d (>= x)\nSuggests: |\n") == [
+    Problem { line: 2, reason: :entry_cut_short("a package name") },
+    Problem { line: 5, reason: :unexpected("',' or '|'", "c") },
+    Problem { line: 5, reason: :unexpected("a version", "x") },
+    Problem { line: 6, reason: :unexpected("a package name", "|") },
+  ]
+}
+
+test "some lists may have alternatives" {
+  name = each(
+    "Depends",
+    "Pre-Depends",
+    "Recommends",
+    "Suggests",
+    "Build-Depends",
+    "Build-Depends-Arch",
+    "Build-Depends-Indep",
+  )
+  expect problems_in("{name}: a (>= 1)\n | b\n") == []
+}
+
+test "the other lists may not" {
+  name = each(
+    "Enhances",
+    "Breaks",
+    "Conflicts",
+    "Replaces",
+    "Provides",
+    "Built-Using",
+    "Static-Built-Using",
+    "Build-Conflicts",
+    "Build-Conflicts-Arch",
+    "Build-Conflicts-Indep",
+  )
+  expect problems_in("{name}: a (= 1)\n | b\n")
+    == [Problem { line: 2, reason: :alternatives_not_allowed }]
+}
+
+test "what's provided or built in can only have an exact version" {
+  name = each("Provides", "Built-Using", "Static-Built-Using")
+  expect problems_in("{name}: a, b (= 1),\n c (>= 1)\nBreaks: d (<< 1)\n")
+    == [Problem { line: 2, reason: :range_not_allowed }]
+}

@@ -1,11 +1,23 @@
 // What each field may hold, according to Policy chapters 5 and 7.
 
-pub table Kind | may_continue: Bool {
-  simple       | false
-  folded       | true  // Line breaks mean nothing.
-  multiline    | true  // Line breaks matter.
-  relationship | true  // A dependency list, which is folded.
-  user_defined | true  // It could be any of those, so its lines have to be left alone.
+pub type Kind =
+  | simple                  // It has to fit on one line.
+  | folded                  // Line breaks mean nothing.
+  | multiline               // Line breaks matter.
+  | relationship(ListKind)  // A dependency list, which is folded.
+  | user_defined            // It could be any of those, so its lines have to be left alone.
+
+pub table ListKind | allows_alternatives: Bool | allows_version_ranges: Bool {
+  choices          | true                      | true
+  packages         | false                     | true
+  exact_packages   | false                     | false
+}
+
+pub fn Kind.may_continue(self) -> Bool {
+  match self {
+    :simple => false
+    :folded | :multiline | :relationship(_) | :user_defined => true
+  }
 }
 
 // Tag, Conffiles and the two fields of a .buildinfo come from dpkg and not from Policy.
@@ -19,10 +31,11 @@ fn known_kind(lower_name: Str) -> Kind? {
     "uploaders" | "binary" | "dgit" | "tag" | "installed-build-depends" => :folded
     "description" | "changes" | "files" | "checksums-md5" | "checksums-sha1" | "checksums-sha256"
       | "package-list" | "conffiles" | "environment" => :multiline
-    "depends" | "pre-depends" | "recommends" | "suggests" | "enhances" | "breaks" | "conflicts"
-      | "replaces" | "provides" | "built-using" | "static-built-using" | "build-depends"
-      | "build-depends-arch" | "build-depends-indep" | "build-conflicts" | "build-conflicts-arch"
-      | "build-conflicts-indep" => :relationship
+    "depends" | "pre-depends" | "recommends" | "suggests" | "build-depends" | "build-depends-arch"
+      | "build-depends-indep" => :relationship(:choices)
+    "enhances" | "breaks" | "conflicts" | "replaces" | "build-conflicts" | "build-conflicts-arch"
+      | "build-conflicts-indep" => :relationship(:packages)
+    "provides" | "built-using" | "static-built-using" => :relationship(:exact_packages)
     else => none
   }
 }
@@ -43,7 +56,7 @@ pub fn kind_of(name: Str) -> Kind {
 }
 
 test "a field's kind doesn't depend on its capitals" {
-  expect kind_of(each("Depends", "DEPENDS", "build-Depends-indep")) == :relationship
+  expect kind_of(each("Depends", "DEPENDS", "build-Depends-indep")) == :relationship(:choices)
   expect kind_of(each("Description", "description")) == :multiline
 }
 
@@ -54,5 +67,5 @@ test "an unknown field is simple, unless it's user-defined" {
 
 test "a user-defined field that becomes a known one follows its rules" {
   expect kind_of(each("XS-Vcs-Git", "XC-Package-Type")) == :simple
-  expect kind_of("XB-Depends") == :relationship
+  expect kind_of("XB-Depends") == :relationship(:choices)
 }

@@ -1,4 +1,5 @@
 // Reads and writes what lies between two commas of a dependency list (Policy 7.1).
+import ./fields { ListKind }
 import ./problems { Problem, Reason }
 import ./tokens { Token }
 import ./words
@@ -30,17 +31,22 @@ pub fn Relation.text(self) -> Text {
 }
 
 // Returns the alternatives in the order in which they're written, or fails with the first mistake.
-pub fn parse_alternatives(entry: [Token]) -> List<Relation> {
+pub fn parse_alternatives(entry: [Token], kind: ListKind) -> List<Relation> {
   require not entry.is_empty()
 
-  var parser = Parser { rest: entry, line: entry[0].line }
+  var parser = Parser { kind, rest: entry, line: entry[0].line }
   var alternatives: List<Relation> = [parser.relation()]
-  while parser.eat("|") { alternatives.push(parser.relation()) }
+  while parser.eat("|") {
+    if not kind.allows_alternatives { fail parser.problem(:alternatives_not_allowed) }
+    alternatives.push(parser.relation())
+  }
+
   if not parser.rest.is_empty() { fail parser.expected("',' or '|'") }
   alternatives
 }
 
 type Parser {
+  kind: ListKind,
   rest: [Token],
   line: Int,  // The line of the last token that was read.
 }
@@ -87,6 +93,8 @@ fn Parser.version_limit(edit self) -> VersionLimit {
   operator = Operator.all.first_where(each => @peek() == each.symbol)
     else fail @expected("one of << <= = >= >>")
   @advance()
+  if operator != :exactly and not @kind.allows_version_ranges { fail @problem(:range_not_allowed) }
+
   version = @word("a version", words.is_version)
   if not @eat(")") { fail @expected("')'") }
   VersionLimit { operator, version }

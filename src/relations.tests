@@ -1,14 +1,14 @@
 import ./tokens
 
 fn respaced(text: Str) -> Text {
-  parse_alternatives(tokens.split(text, 1)).map(relation => relation.text()).join(" | ")
+  parse_alternatives(tokens.split(text, 1), :choices).map(relation => relation.text()).join(" | ")
 }
 
 // Each line of the text has its own number.
 fn complaint(text: Str) -> Text {
   var entry = List<Token>()
   for index, line in text.lines() { entry.append(tokens.split(line, index + 1)) }
-  _ = parse_alternatives(entry) catch problem {
+  _ = parse_alternatives(entry, :choices) catch problem {
     return "{problem.line}: {problem.reason.message()}"
   }
 

@@ -1,0 +1,68 @@
+// Reads a whole dependency list.
+import ./fields { ListKind }
+import ./problems { Problem }
+import ./relations { Relation }
+import ./stanzas { Field }
+import ./tokens { Token }
+
+pub data DependencyList {
+  groups: List<Group>,
+  comments_below: List<Str>,  // Those that no dependency follows.
+}
+
+// What lies between two commas. Any one of its alternatives will do, and the first is preferred.
+pub data Group {
+  comments: List<Str>,  // Those just above the group, or in the middle of it.
+  alternatives: List<Relation>,
+}
+
+// A group that hasn't been parsed yet.
+type Entry { comments: List<Str> = [], tokens: List<Token> = [] }
+
+type Splitter { finished: List<Entry> = [], current: Entry = Entry {}, comments: List<Str> = [] }
+
+fn Splitter.add_line(edit self, text: Str, line: Int) {
+  from text
+
+  for token in tokens.split(text, line) {
+    if token.text == "," {
+      @finish_entry()
+    } else {
+      @current.comments.append(replace(edit @comments, []))
+      @current.tokens.push(token)
+    }
+  }
+}
+
+// As in dpkg, a comma with nothing before it is ignored.
+fn Splitter.finish_entry(edit self) {
+  if not @current.tokens.is_empty() { @finished.push(replace(edit @current, Entry {})) }
+}
+
+// A group that has a mistake is left out of the result, and the mistake is added to `found`.
+pub fn parse(field: Field, kind: ListKind, edit found: List<Problem>) -> DependencyList {
+  from field
+
+  var splitter = Splitter {}
+  splitter.add_line(field.value, field.line)
+  for index, extra in field.rest {
+    match extra {
+      :comment(text) => splitter.comments.push(text)
+      :continuation(text) => splitter.add_line(text, field.line + 1 + index)
+    }
+  }
+
+  splitter.finish_entry()
+
+  var groups = List<Group>()
+  for entry in splitter.finished {
+    alternatives = relations.parse_alternatives(entry.tokens, kind) catch problem {
+      found.push(problem)
+      continue
+    }
+
+    groups.push(Group { comments: entry.comments, alternatives })
+  }
+
+  DependencyList { groups, comments_below: splitter.comments }
+}
