@@ -4,7 +4,7 @@ import ./dependencies
 import ./fields
 import ./lines
 import ./problems { Problem }
-import ./stanzas { Stanza }
+import ./stanzas { Field, Stanza }
 
 // The problems are in the order of their lines.
 pub data Rejected { problems: List<Problem> }
@@ -27,21 +27,34 @@ pub fn tidy(input: [u8]) -> Text {
   output
 }
 
+// Says whether this is a source package's debian/control. A .dsc or a .changes starts with a Source
+// too, but has a Format.
+fn is_source_control(all_stanzas: [Stanza]) -> Bool {
+  first = all_stanzas.first_where(stanza => not stanza.fields.is_empty()) else return false
+  first.has_field("Source") and not first.has_field("Package") and not first.has_field("Format")
+}
+
 // The result is only complete if nothing was added to `found`.
 fn tidy_stanzas(all_stanzas: [Stanza], edit found: List<Problem>) -> Text {
+  is_source = is_source_control(all_stanzas)
   var output = ""
   for index, stanza in all_stanzas {
     found.append(stanza.check_duplicates())
     if index > 0 { output.add("\n") }
     for comment in stanza.comments { output.add("{comment}\n") }
     for field in stanza.fields {
-      if fields.kind_of(field.name) is :relationship(kind) {
-        _ = dependencies.parse(field, kind, edit found)
-      }
-
-      for line in field.unchanged_lines() { output.add("{line}\n") }
+      for line in tidy_field(field, is_source, edit found) { output.add("{line}\n") }
     }
   }
 
   output
+}
+
+fn tidy_field(field: Field, is_source: Bool, edit found: List<Problem>) -> List<Text> {
+  :relationship(kind) = fields.kind_of(field.name) else return field.unchanged_lines()
+  var list = dependencies.parse(field, kind, edit found)
+  list.sort()
+
+  // Policy 7.1 only lets a debian/control fold these lists, so elsewhere we don't start to.
+  list.lines(field.name, may_fold: is_source or field.is_continued())
 }

@@ -123,3 +123,52 @@ test "what's provided or built in can only have an exact version" {
   expect problems_in("{name}: a, b (= 1),\n c (>= 1)\nBreaks: d (<< 1)\n")
     == [Problem { line: 2, reason: :range_not_allowed }]
 }
+
+// Also checks that the result is left alone by a second run.
+fn tidied(input: Str) -> Text {
+  once = tidy(input)
+  expect tidy(once) == once
+  once
+}
+
+test "groups are sorted, and the alternatives within them aren't" {
+  expect tidied("Depends: z|a ,m(>=1),\n b |\n\ty  | c") == "Depends: b | y | c, m (>= 1), z | a\n"
+}
+
+test "variables go last, and repeats are kept" {
+  expect tidied(`Depends: ${shlibs:Depends}, a-b, ${misc:Depends}, a (>= 2), a, a (<< 3), a`)
+    == `Depends: a, a, a (<< 3), a (>= 2), a-b, ${misc:Depends}, ${shlibs:Depends}` + "\n"
+}
+
+test "spare commas are dropped" {
+  expect tidied("Depends:\n , b,,\n , a,\nSuggests: ,\n") == "Depends: a, b\nSuggests:\n"
+}
+
+test "a list in a debian/control is folded when it's wider than 79 columns" {
+  long = "z".repeat(63)
+  expect "Depends: b | a, {long}".size == 79
+  expect tidied("# c\n\nSource: s\n\nDepends: {long},\n b|a")
+    == "# c\n\nSource: s\n\nDepends: b | a, {long}\n"
+  expect tidied("# c\n\nSource: s\n\nDepends: {long}z, b|a")
+    == "# c\n\nSource: s\n\nDepends:\n b | a,\n {long}z\n"
+}
+
+test "in any other file, a wide list is folded only if it was before" {
+  long = "z".repeat(80)
+  above = each("Package: p\n", "Package: p\nSource: s\n", "Format: 1.0\nSource: s\n", "")
+  expect tidied("{above}Depends: {long}, a\n# c\n") == "{above}Depends: a, {long}\n# c\n"
+  expect tidied("{above}Depends: {long},\n a") == "{above}Depends:\n a,\n {long}\n"
+}
+
+test "a comment moves with the dependency below it" {
+  expect tidied(each("Depends: z,\n# why\n y,\n x\n", "Depends: z\n# why\n , y\n , x\n"))
+    == "Depends:\n x,\n# why\n y,\n z\n"
+}
+
+test "a comment among alternatives goes above them all" {
+  expect tidied("Depends: z |\n# why\n y, a\n") == "Depends:\n a,\n# why\n z | y\n"
+}
+
+test "a comment that no dependency follows stays below the list" {
+  expect tidied("Depends: b, a\n# c\n ,\n# d\nX: y\n") == "Depends: a, b\n# c\n# d\nX: y\n"
+}

@@ -1,9 +1,12 @@
-// Reads a whole dependency list.
+// Reads, sorts and writes a whole dependency list.
 import ./fields { ListKind }
 import ./problems { Problem }
 import ./relations { Relation }
 import ./stanzas { Field }
 import ./tokens { Token }
+import ./words
+
+const max_width = 79
 
 pub data DependencyList {
   groups: List<Group>,
@@ -65,4 +68,38 @@ pub fn parse(field: Field, kind: ListKind, edit found: List<Problem>) -> Depende
   }
 
   DependencyList { groups, comments_below: splitter.comments }
+}
+
+fn Group.text(self) -> Text { @alternatives.map(relation => relation.text()).join(" | ") }
+
+// Substitution variables go last, as is the custom.
+fn Group.sort_key(self) -> (Bool, Text) {
+  text = @text()
+  (words.starts_with_variable(text), text)
+}
+
+pub fn DependencyList.sort(edit self) { @groups.sort_by(group => group.sort_key()) }
+
+// A list that's too wide gets a line for each group, if it may be folded. So does one that has
+// comments among its groups, which was folded already.
+pub fn DependencyList.lines(self, name: Str, may_fold: Bool) -> List<Text> {
+  one_line = stanzas.first_line(name, @groups.map(group => group.text()).join(", "))
+  has_comments = @groups.any(group => not group.comments.is_empty())
+  must_fold = has_comments or (may_fold and one_line.size > max_width)
+
+  var output: List<Text> = if must_fold { @folded_lines(name) } else { [one_line] }
+  for comment in @comments_below { output.push(comment) }
+  output
+}
+
+// The last group gets no comma, since only a debian/control may have one there.
+fn DependencyList.folded_lines(self, name: Str) -> List<Text> {
+  var output: List<Text> = [stanzas.first_line(name, "")]
+  for index, group in @groups {
+    for comment in group.comments { output.push(comment) }
+    comma = if index < @groups.size - 1 { "," } else { "" }
+    output.push(" {group.text()}{comma}")
+  }
+
+  output
 }

@@ -23,6 +23,12 @@ pub fn Extra.text(self) -> Str {
   }
 }
 
+pub fn Field.is_continued(self) -> Bool { @rest.any(extra => extra is :continuation(_)) }
+
+pub fn Stanza.has_field(self, name: Str) -> Bool {
+  @fields.any(field => field.name.equals_no_case_ascii(name))
+}
+
 fn Stanza.is_empty(self) -> Bool { @comments.is_empty() and @fields.is_empty() }
 
 // Lines that can't be read, and continuation lines that have no field, are reported elsewhere. They
