@@ -1,0 +1,50 @@
+#!/usr/bin/env perl
+# Checks that dpkg's own parser finds the same meaning in a file before and after tidying. It tries
+# the example and dpkg's list of installed packages, or else the files that are its arguments.
+use strict;
+use warnings;
+use File::Basename;
+
+unless (eval { require Dpkg::Control::HashCore; require Dpkg::Deps; 1 }) {
+    open my $skip, '>', $ENV{SKIP_FILE} or die "dpkg's Perl modules aren't installed\n";
+    print $skip "dpkg's Perl modules aren't installed\n";
+    exit 0;
+}
+
+my $list_field = qr/^(?:(?:Pre-)?Depends|Recommends|Suggests|Enhances|Breaks|Conflicts|Replaces
+    |Provides|(?:Static-)?Built-Using|Build-(?:Depends|Conflicts)(?:-Arch|-Indep)?)$/xi;
+
+# The groups in any order, each with its alternatives in their own order.
+sub list_meaning {
+    my ($value) = @_;
+    $value =~ s/\$\{([-:\w]+)\}/'0' . unpack('H*', $1)/ge;
+    my $list = Dpkg::Deps::deps_parse($value, build_dep => 1) // die "can't parse $value\n";
+    return join ', ', sort map { $_->output } $list->get_deps;
+}
+
+sub meaning {
+    my ($handle) = @_;
+    my $text = '';
+    while ((my $stanza = Dpkg::Control::HashCore->new)->parse($handle, 'input')) {
+        for my $name (keys %$stanza) {
+            my $value = $stanza->{$name};
+            $text .= "$name=" . ($name =~ $list_field ? list_meaning($value) : $value) . "\n";
+        }
+        $text .= "\n";
+    }
+    return $text;
+}
+
+my @files = @ARGV ? @ARGV : (dirname($0) . '/../example/control');
+if (not @ARGV) {
+    system('dpkg-query --status > installed') == 0 or die "dpkg-query failed\n";
+    push @files, 'installed';
+}
+
+for my $file (@files) {
+    open my $before, '<', $file or die "$file: $!\n";
+    open my $after, '-|', $ENV{PROGRAM}, $file or die "can't run the program: $!\n";
+    my $is_same = meaning($before) eq meaning($after);
+    close $after or die "$file was refused\n";
+    $is_same or die "$file means something else after tidying\n";
+}

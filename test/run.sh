@@ -1,0 +1,34 @@
+#!/bin/sh
+# Runs the built program, $PROGRAM, on the example and on large files. It starts in an empty folder.
+set -eu
+
+example=$(dirname "$0")/../example
+
+"$PROGRAM" "$example/control" > out
+diff "$example/control.tidy" out
+"$PROGRAM" < out > again
+cmp out again
+
+# 100,000 stanzas, which is more than Debian has packages.
+stanzas() {
+  awk -v list="$1" 'BEGIN {
+    for (i = 0; i < 100000; i++)
+      printf "%sPackage: p%d\nDepends: %s\nDescription: d\n  text\n", i ? "\n" : "", i, list
+  }'
+}
+stanzas 'z|y,a(>=1)' > many
+"$PROGRAM" many > out
+stanzas 'a (>= 1), z | y' | cmp - out
+
+# One list of 300,000 dependencies, in reverse order.
+{ echo 'Depends:'; seq -f ' p%06g,' 300000 -1 1; } > long
+"$PROGRAM" long > out
+{ echo 'Depends:'; seq -f ' p%06g,' 1 299999; echo ' p300000'; } | cmp - out
+
+# 100,000 mistakes are all reported, and there's no copy.
+{ echo 'Package: p'; seq -f ' %g' 100000; } > wrong
+code=0
+"$PROGRAM" wrong > out 2> err || code=$?
+test "$code" = 1
+test ! -s out
+seq -f "wrong:%g: Package must fit on one line, so it can't be continued" 2 100001 | cmp - err
