@@ -10,6 +10,14 @@ import ./stanzas { Field, Stanza }
 pub data Rejected { problems: List<Problem> }
 
 pub fn tidy(input: [u8]) -> Text {
+  // A file that has a forbidden continuation line is rejected, and that line is named.
+  spec source_lines = lines.split(input.utf8_lossy())
+  claim every index in 0..source_lines.size {
+    if continuations.is_forbidden(source_lines, index) {
+      fails Rejected { problems } and any problem in problems { problem.line == index + 1 }
+    }
+  }
+
   text = input.utf8_lossy()
   all_lines = lines.split(text)
   var found =

@@ -78,7 +78,13 @@ fn Group.sort_key(self) -> (Bool, Text) {
   (words.starts_with_variable(text), text)
 }
 
-pub fn DependencyList.sort(edit self) { @groups.sort_by(group => group.sort_key()) }
+pub fn DependencyList.sort(edit self) {
+  // Groups only move as wholes, so none is lost, repeated, split or reordered inside.
+  claim is_permutation(@groups, old @groups)
+  claim @comments_below == old @comments_below
+
+  @groups.sort_by(group => group.sort_key())
+}
 
 // A list that's too wide gets a line for each group, if it may be folded. So does one that has
 // comments among its groups, which was folded already.

@@ -27,6 +27,11 @@ fn report_problems(file: cli.FileOrDash?, rejected: control.Rejected) {
 }
 
 fn main() -> u8 {
+  // Only a file that was accepted gets a copy, and only one that wasn't gets a list of mistakes.
+  claim before io.with_stdout(_) { control.tidy returned _ }
+  claim before report_problems(_, _) { not (control.tidy returned _) }
+  claim never uses Stdout except [io.with_stdout, cli.read, cli.report]
+
   options = cli.read<Options>("controlfmt") catch e { return cli.report(e) }
   input = read_input(options.file) catch e { return io.report(2, "controlfmt: {e}") }
   output = control.tidy(input) catch rejected {

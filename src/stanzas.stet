@@ -83,6 +83,10 @@ pub fn first_line(name: Str, value: Str) -> Text {
 }
 
 pub fn Field.unchanged_lines(self) -> List<Text> {
+  // Every line below the first is written exactly as it was read, and in the same place.
+  claim result.size == 1 + @rest.size
+  claim every index in 0..@rest.size { result[index + 1] == @rest[index].text() }
+
   var output: List<Text> = [first_line(@name, @value)]
   for extra in @rest { output.push(extra.text()) }
   output
