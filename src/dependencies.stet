@@ -21,8 +21,13 @@ pub data Group {
 
 // A group that hasn't been parsed yet.
 type Entry { comments: List<Str> = [], tokens: List<Token> = [] }
+type FinishedEntry = Entry where not it.tokens.is_empty()
 
-type Splitter { finished: List<Entry> = [], current: Entry = Entry {}, comments: List<Str> = [] }
+type Splitter {
+  finished: List<FinishedEntry> = [],
+  current: Entry = Entry {},
+  comments: List<Str> = [],
+}
 
 fn Splitter.add_line(edit self, text: Str, line: Int) {
   from text

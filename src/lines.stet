@@ -15,6 +15,13 @@ fn is_field_name(name: Str) -> Bool {
 }
 
 fn classify(text: Str) -> Line {
+  // Just the indented lines that have something on them are continuations, and they're kept whole.
+  claim (result is :continuation(_))
+    == (text.size > 0
+      and text[0] is ' ' | '\t'
+      and any byte in text.bytes { byte is not ' ' | '\t' })
+  claim if result is :continuation(kept) { kept == text }
+
   if text.trim_chars(horizontal_space).is_empty() { return :blank }
   if text.starts_with("#") { return :comment(text) }
   if horizontal_space.has(text[0]) { return :continuation(text) }

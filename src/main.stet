@@ -2,6 +2,8 @@
 //
 // Exits with 0 after printing the tidied copy, with 1 if the control file has mistakes, and with 2
 // if the command line is wrong or reading or writing failed.
+must not panic
+
 import cli
 import io
 import system

@@ -54,6 +54,8 @@ type Parser {
 fn Parser.peek(self) -> Str? { @rest.first()?.text }
 
 fn Parser.advance(edit self) {
+  require not @rest.is_empty()
+
   @line = @rest[0].line
   @rest = @rest[1..]
 }
@@ -89,10 +91,16 @@ fn Parser.relation(edit self) -> Relation {
   Relation { package, limit, architectures, profile_lists }
 }
 
+fn Parser.operator(edit self) -> Operator {
+  for operator in Operator.all {
+    if @eat(operator.symbol) { return operator }
+  }
+
+  fail @expected("one of << <= = >= >>")
+}
+
 fn Parser.version_limit(edit self) -> VersionLimit {
-  operator = Operator.all.first_where(each => @peek() == each.symbol)
-    else fail @expected("one of << <= = >= >>")
-  @advance()
+  operator = @operator()
   if operator != :exactly and not @kind.allows_version_ranges { fail @problem(:range_not_allowed) }
 
   version = @word("a version", words.is_version)

@@ -9,7 +9,7 @@ pub data Stanza {
 }
 
 pub data Field {
-  line: Int,
+  line: Size,
   name: Str,
   value: Str,              // The part that's on the same line as the name.
   rest: List<Extra> = [],  // Every line after that, up to the next field or blank line.
