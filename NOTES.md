@@ -15,3 +15,19 @@
 4. Every stanza and field stays, in its order, and no comment is lost.
 5. Formatting the output again changes nothing.
 6. I get a tidied copy or errors, never both, and my file is never touched.
+
+## Other rules that a user would notice
+- A line of only spaces and tabs separates stanzas, as an empty one does.
+- CR LF becomes LF, and a byte order mark is dropped. Any other carriage return is reported.
+- A file with no fields is reported, at line 1.
+- A space between a field's name and its colon is reported.
+- Field names are matched whatever their capitals, and keep their spelling.
+- `XS-`, `XB-` or `XC-` before a known field's name gives it that field's rules. A plain `X-` doesn't.
+- A file counts as a debian/control if its first stanza has a Source, and no Package or Format.
+- In a dependency, a package name may have capitals or be one character long, as dpkg allows.
+- A version has to start with a digit or a variable.
+- The obsolete operators `<` and `>` are reported and not rewritten, since they're often a slip.
+- Architectures in one pair of brackets are all negated, or none is.
+- Only the first mistake between two commas is reported.
+- A repeated dependency is kept, and a folded list has no comma after its last group.
+- A comment in the middle of a group goes above it. One that no group follows stays below the list.
