@@ -31,3 +31,4 @@
 - Only the first mistake between two commas is reported.
 - A repeated dependency is kept, and a folded list has no comma after its last group.
 - A comment in the middle of a group goes above it. One that no group follows stays below the list.
+- The message for a forbidden continuation line quotes at most 80 bytes of the field's name.

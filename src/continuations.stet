@@ -3,6 +3,10 @@ import ./fields
 import ./lines { Line }
 import ./problems { Problem, Reason }
 
+// Each continuation line's message repeats the field's name. Quoting a huge name in full would turn
+// a small file into gigabytes of messages.
+const max_quoted_name = 80
+
 // The last line that's neither a comment nor a continuation. A file starts as if after a blank.
 spec fn last_owner(above: [Line]) -> Line {
   last = above.last() else return :blank
@@ -26,7 +30,8 @@ pub spec fn is_forbidden(all_lines: [Line], index: Int) -> Bool {
 fn refusal(owner: Line) -> Reason? {
   match owner {
     :blank => :nothing_to_continue
-    :field(name, _) if not fields.kind_of(name).may_continue() => :must_be_one_line(name)
+    :field(name, _) if not fields.kind_of(name).may_continue() =>
+      :must_be_one_line(name.first_bytes(max_quoted_name))
     else => none
   }
 }

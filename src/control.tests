@@ -45,6 +45,11 @@ test "every continuation of a one-line field is reported, even past a comment" {
   ]
 }
 
+test "a huge name isn't repeated in full for each continuation line" {
+  expect problems_in("{"A".repeat(100_000)}: a\n b\n")
+    == [Problem { line: 2, reason: :must_be_one_line("A".repeat(80)) }]
+}
+
 test "folded, multiline and user-defined fields keep their continuation lines" {
   name = each(
     "Uploaders",
