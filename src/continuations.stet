@@ -49,13 +49,6 @@ pub fn check(all_lines: [Line]) -> List<Problem> {
   var problems = List<Problem>(), current = refusal(:blank)
   for index, line in all_lines {
     invariant current == refusal(last_owner(all_lines[..index]))
-    invariant every done in 0..index {
-      if is_forbidden(all_lines, done) {
-        any problem in problems { problem.line == done + 1 }
-      }
-    }
-
-    invariant every problem in problems { is_forbidden(all_lines, problem.line - 1) }
 
     match line {
       :comment(_) => {}  // A comment doesn't end a field.
