@@ -1,5 +1,6 @@
 // Finds the continuation lines that aren't allowed.
 import ./fields
+import ./format
 import ./lines { Line }
 import ./problems { Problem, Reason }
 
@@ -20,7 +21,7 @@ pub spec fn is_forbidden(all_lines: [Line], index: Int) -> Bool {
 
   match last_owner(all_lines[..index]) {
     :blank => true
-    :field(name, _) => fields.kind_of(name) == :simple
+    :field(name, _) => not format.may_continue(name)
     else => false
   }
 }

@@ -36,13 +36,29 @@ test "a file needs a field" {
   expect problems_in(each("", "\n \n", "# a\n")) == [Problem { line: 1, reason: :no_fields }]
 }
 
+const one_line_names = """
+  Source Package Version Architecture Maintainer Changed-By Section Priority Essential Protected
+  Multi-Arch Standards-Version Homepage Installed-Size Package-Type Rules-Requires-Root Testsuite
+  Format Date Distribution Urgency Closes Vcs-Browser Vcs-Arch Vcs-Bzr Vcs-Cvs Vcs-Darcs Vcs-Git
+  Vcs-Hg Vcs-Mtn Vcs-Svn
+  """
+
 test "every continuation of a one-line field is reported, even past a comment" {
-  name = each("Package", "VERSION", "Maintainer", "Architecture", "Vcs-Git", "XS-Vcs-Git", "Other")
+  name = each(each(one_line_names.words().list()), "VERSION", "XS-Vcs-Git", "Other")
   value = each("", " a")
   expect problems_in("{name}:{value}\n b\n# c\n\t.\nDescription: d\n e\n") == [
     Problem { line: 2, reason: :must_be_one_line(name) },
     Problem { line: 4, reason: :must_be_one_line(name) },
   ]
+}
+
+// An unknown name has to fit on one line too, so only a prefix shows that a name is known.
+test "a one-line field is still one after XS-, XB- or XC-, but not after X-" {
+  name = each(one_line_names.words().list())
+  copied = "{each("XS-", "XB-", "xc-", "XSBC-")}{name}"
+  expect problems_in("{copied}: a\n b\n")
+    == [Problem { line: 2, reason: :must_be_one_line(copied) }]
+  expect problems_in("X-{name}: a\n b\n") == []
 }
 
 test "a huge name isn't repeated in full for each continuation line" {
@@ -59,10 +75,13 @@ test "folded, multiline and user-defined fields keep their continuation lines" {
     "Description",
     "Changes",
     "Files",
+    "Checksums-Md5",
     "Checksums-Sha1",
     "Checksums-Sha256",
     "Package-List",
     "Conffiles",
+    "Environment",
+    "Installed-Build-Depends",
     "X-Note",
     "XB-Note",
   )
@@ -103,7 +122,7 @@ test "some lists may have alternatives" {
     "Build-Depends-Arch",
     "Build-Depends-Indep",
   )
-  expect problems_in("{name}: a (>= 1)\n | b\n") == []
+  expect tidy("{name}: c, a (>= 1)\n | b\n") == "{name}: a (>= 1) | b, c\n"
 }
 
 test "the other lists may not" {
@@ -127,6 +146,19 @@ test "what's provided or built in can only have an exact version" {
   name = each("Provides", "Built-Using", "Static-Built-Using")
   expect problems_in("{name}: a, b (= 1),\n c (>= 1)\nBreaks: d (<< 1)\n")
     == [Problem { line: 2, reason: :range_not_allowed }]
+}
+
+test "a list of conflicts or the like can have a range of versions" {
+  name = each(
+    "Enhances",
+    "Breaks",
+    "Conflicts",
+    "Replaces",
+    "Build-Conflicts",
+    "Build-Conflicts-Arch",
+    "Build-Conflicts-Indep",
+  )
+  expect tidy("{name}: b (<< 2),\n a\n") == "{name}: a, b (<< 2)\n"
 }
 
 // Also checks that the result is left alone by a second run.

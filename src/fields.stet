@@ -1,4 +1,5 @@
 // What each field may hold, according to Policy chapters 5 and 7.
+import ./format
 
 pub type Kind =
   | simple                  // It has to fit on one line.
@@ -43,6 +44,10 @@ fn known_kind(lower_name: Str) -> Kind? {
 const destinations = ascii_set("sbc")
 
 pub fn kind_of(name: Str) -> Kind {
+  // This table agrees with the one that the claims use.
+  claim (result != :simple) == format.may_continue(name)
+  claim format.list_kind(name) == if result is :relationship(kind) { some(kind) } else { none }
+
   lower_name = name.lower_ascii()
   if known_kind(lower_name) is some(kind) { return kind }
 
