@@ -2,13 +2,16 @@
 // made of, and never by calling the code.
 import ./control
 
-table Package | untidy: Str             | tidy: Str {
-  plain       | "b"                     | "b"
-  longer      | "b-dev"                 | "b-dev"
-  versioned   | "b(>=1:2-3)"            | "b (>= 1:2-3)"
-  folded      | "a:any\n (\n\t<< 2\n )" | "a:any (<< 2)"
-  restricted  | "zlib[y  x]< !q p><n>"  | "zlib [y x] <!q p> <n>"
-  variable    | `${misc:Depends}`       | `${misc:Depends}`
+table Package | untidy: Str                              | tidy: Str                                | is_exact: Bool {
+  plain       | "b"                                      | "b"                                      | true
+  longer      | "b-dev"                                  | "b-dev"                                  | true
+  capital     | "Z"                                      | "Z"                                      | true
+  wide        | "lib-with-a-name-that-fills-half-a-line" | "lib-with-a-name-that-fills-half-a-line" | true
+  exact       | `c(=${v})`                               | `c (= ${v})`                             | true
+  versioned   | "b(>=1:2-3)"                             | "b (>= 1:2-3)"                           | false
+  folded      | "a:any\n (\n\t<< 2\n )"                  | "a:any (<< 2)"                           | false
+  restricted  | "zlib[y  x]< !q p><n>"                   | "zlib [y x] <!q p> <n>"                  | true
+  variable    | `${misc:Depends}`                        | `${misc:Depends}`                        | true
 }
 
 table Gap  | text: Str {
@@ -17,19 +20,44 @@ table Gap  | text: Str {
   new_line | "\n "
 }
 
-data Choice { before: Gap, package: Package, after: Gap }
-data Entry { has_comment: Bool, first: Choice, others: List<Choice>, has_spare_comma: Bool }
+data Choice { has_comment: Bool, before: Gap, package: Package, after: Gap }
+data Entry { first: Choice, others: List<Choice>, has_spare_comma: Bool }
 
-fn untidy_list(entries: [Entry]) -> Text {
-  var text = "Depends:"
-  for index, entry in entries {
+table ListName | text: Str             | has_alternatives: Bool | has_ranges: Bool {
+  depends      | "Depends"             | true                   | true
+  build        | "build-DEPENDS-indep" | true                   | true
+  copied       | "XB-Recommends"       | true                   | true
+  breaks       | "Breaks"              | false                  | true
+  provides     | "Provides"            | false                  | false
+}
+
+data ListField {
+  name: ListName,
+  entries: List<Entry>,
+  has_last_comma: Bool,
+  has_comment_below: Bool,
+}
+
+// Turns what was generated into something that the field allows.
+fn ListField.choices(self, entry: Entry) -> List<Choice> {
+  choices = if @name.has_alternatives { [entry.first] + entry.others } else { [entry.first] }
+  choices.map(choice => if @name.has_ranges or choice.package.is_exact {
+    choice
+  } else {
+    Choice { ..choice, package: :exact }
+  })
+}
+
+fn ListField.untidy(self) -> Text {
+  var text = "{@name.text}:"
+  for index, entry in @entries {
     if index > 0 {
       text.add(if entry.has_spare_comma { ", ," } else { "," })
     }
 
-    if entry.has_comment { text.add("\n# {index}\n ") }
-    for position, choice in [entry.first] + entry.others {
+    for position, choice in @choices(entry) {
       if position > 0 { text.add("|") }
+      if choice.has_comment { text.add("\n# {index}.{position}\n ") }
 
       // A new line straight after another would be a blank one, which ends the stanza.
       if not text.ends_with("\n ") { text.add(choice.before.text) }
@@ -37,46 +65,123 @@ fn untidy_list(entries: [Entry]) -> Text {
     }
   }
 
-  text
+  // For the same reason, the field can't end with a line of only a space.
+  if @has_last_comma or text.ends_with("\n ") { text.add(",") }
+  text + if @has_comment_below { "\n# below\n" } else { "\n" }
 }
 
-fn tidy_list(entries: [Entry]) -> Text {
-  var rows = List<(Bool, Text, Int)>()
-  for index, entry in entries {
-    text = ([entry.first] + entry.others).map(choice => choice.package.tidy).join(" | ")
-    rows.push((entry.first.package == :variable, text, index))
+data Row { is_variable: Bool, text: Text, comments: Text }
+
+fn ListField.tidy(self, is_source: Bool) -> Text {
+  var rows = List<Row>()
+  for index, entry in @entries {
+    choices = @choices(entry)
+    var comments = ""
+    for position, choice in choices {
+      if choice.has_comment { comments.add("# {index}.{position}\n") }
+    }
+
+    text = choices.map(choice => choice.package.tidy).join(" | ")
+    rows.push(Row { is_variable: choices[0].package == :variable, text, comments })
   }
 
-  rows.sort()
-  one_line = "Depends: {rows.map(row => row.1).join(", ")}"
-  if one_line.size < 80 and not entries.any(entry => entry.has_comment) { return one_line.trim() }
-
-  lines = rows.map(((_, text, index)) => if entries[index].has_comment {
-    "# {index}\n {text}"
+  rows.sort_by(row => (row.is_variable, row.text[..]))
+  one_line = "{@name.text}: {rows.map(row => row.text).join(", ")}"
+  was_folded = @untidy().contains("\n ")
+  is_too_wide = one_line.size >= 80 and (is_source or was_folded)
+  list = if is_too_wide or rows.any(row => row.comments != "") {
+    "{@name.text}:\n{rows.map(row => "{row.comments} {row.text}").join(",\n")}"
   } else {
-    " {text}"
-  })
-
-  "Depends:\n{lines.join(",\n")}"
-}
-
-table DescriptionLine | text: Str {
-  words               | " b, a |  c "
-  empty               | " ."
-  verbatim            | "    Depends: é"
-  tabbed              | "\t# text"
-  comment             | "# comment"
-}
-
-data Stanza { entries: List<Entry>, description: List<DescriptionLine> }
-
-test "a valid file is tidied as the model says, and only once" (stanzas: List<Stanza>) {
-  var input = "Source:s\n", expected = "Source: s\n"
-  for stanza in stanzas {
-    body = stanza.description.map(line => "{line.text}\n").join("")
-    input.add("\n\nDescription:  d\n{body}{untidy_list(stanza.entries)}\n")
-    expected.add("\nDescription: d\n{body}{tidy_list(stanza.entries)}\n")
+    one_line.trim()
   }
+
+  list + if @has_comment_below { "\n# below\n" } else { "\n" }
+}
+
+table KeptName | text: Str     | may_continue: Bool {
+  description  | "Description" | true
+  files        | "Files"       | true
+  uploaders    | "Uploaders"   | true
+  own          | "X-Depends"   | true
+  homepage     | "Homepage"    | false
+  unknown      | "Other"       | false
+}
+
+table Value | untidy: Str      | tidy: Str {
+  empty     | " \t"            | ""
+  tight     | "d"              | " d"
+  list_like | "\t z|y,  a: é " | " z|y,  a: é"
+}
+
+table KeptLine | text: Str {
+  words        | " b, a |  c "
+  empty        | " ."
+  verbatim     | "    Depends: é"
+  tabbed       | "\t# text"
+  comment      | "# comment "
+}
+
+data KeptField { name: KeptName, value: Value, rest: List<KeptLine> }
+
+fn KeptField.text(self, value: Str) -> Text {
+  rest = @rest.filter(line => @name.may_continue or line == :comment)
+  "{@name.text}:{value}\n{rest.map(line => "{line.text}\n").join("")}"
+}
+
+type Field = list(ListField) | kept(KeptField)
+
+table Separator | text: Str {
+  empty         | "\n"
+  several       | "\n\n\n"
+  spaces        | " \t\n"
+}
+
+data Stanza { separator: Separator, has_comment: Bool, fields: List<Field> }
+
+// The fields that a file starts with say what kind it is.
+table Start   | text: Str                  | is_source: Bool {
+  source      | "Source: s\n"              | true
+  commented   | "# top\n\nSOURCE: s\n"     | true
+  binary      | "Package: p\n"             | false
+  built_from  | "Source: s\nPackage: p\n"  | false
+  dsc         | "Format: 1.0\nSource: s\n" | false
+  late_source | "Origin: o\n\nSource: s\n" | false
+}
+
+data File {
+  start: Start,
+  stanzas: List<Stanza>,
+  has_bom: Bool,
+  has_crlf: Bool,
+  has_last_line_feed: Bool,
+}
+
+test "a valid file is tidied as the model says, and only once" (file: File) {
+  var input: Text = file.start.text, expected: Text = file.start.text
+  for stanza in file.stanzas {
+    input.add(stanza.separator.text)
+    if stanza.has_comment or not stanza.fields.is_empty() { expected.add("\n") }
+    if stanza.has_comment {
+      input.add("# above\n")
+      expected.add("# above\n")
+    }
+
+    var names = Set<Text>()
+    for field in stanza.fields {
+      (untidy, tidy) = match field {
+        :list(list) => (list.untidy(), list.tidy(file.start.is_source))
+        :kept(kept) => (kept.text(kept.value.untidy), kept.text(kept.value.tidy))
+      }
+
+      if not names.add(tidy.cut(':').0) { continue }
+      input.add(untidy)
+      expected.add(tidy)
+    }
+  }
+
+  if not file.has_last_line_feed { _ = input.pop() }
+  if file.has_crlf { input = input.replace("\n", "\r\n") }
+  if file.has_bom { input = "\u{feff}{input}" }
 
   expect control.tidy(input) == expected
   expect control.tidy(expected) == expected
