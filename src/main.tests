@@ -29,6 +29,42 @@ test "prints every mistake with its line number, and no copy" with scenarios {
   })
 }
 
+test "each kind of mistake has its own words" with scenarios {
+  input = concat([
+    " a\n-----BEGIN PGP SIGNED MESSAGE-----\nA: \r",
+    [u8(0xff)],
+    "\na: 1\n b\n",
+    "Breaks: a | b\nProvides: a (>= 1)\nDepends: a [x !y], b c, d |\n",
+  ])
+  stderr = """
+    <stdin>:1: this indented line has no field to continue (write an empty line in a description as ' .')
+    <stdin>:2: signed files aren't supported, since tidying would break the signature
+    <stdin>:3: the line isn't valid UTF-8
+    <stdin>:3: a carriage return may only come just before a line feed
+    <stdin>:4: a is already in this stanza, on line 3
+    <stdin>:5: a must fit on one line, so it can't be continued
+    <stdin>:6: this field can't have alternatives ('|')
+    <stdin>:7: this field can only give an exact version, with '='
+    <stdin>:8: either every architecture in the brackets has a '!', or none may
+    <stdin>:8: expected ',' or '|', but found 'c'
+    <stdin>:8: expected a package name, but the dependency ends here
+
+    """
+  with_tool(() => {
+    expect run_command("", input) == CommandResult { exit_code: 1, stderr }
+    expect run_command("").stderr
+      == "<stdin>:1: there are no fields, and a control file needs at least one\n"
+  })
+}
+
+test "a long message isn't cut short" with scenarios {
+  name = "A".repeat(5000)
+  with_tool(() => {
+    expect run_command("", input: "{name}:\n{name}:\n").stderr
+      == "<stdin>:2: {name} is already in this stanza, on line 1\n"
+  })
+}
+
 test "a message can't send the file's escape codes to the terminal" with scenarios {
   with_tool(() => {
     run = run_command("", input: "\u{1b}[31m: b\n")

@@ -32,3 +32,11 @@ code=0
 test "$code" = 1
 test ! -s out
 seq -f "wrong:%g: Package must fit on one line, so it can't be continued" 2 100001 | cmp - err
+
+# A copy that couldn't be written is never passed off as a success.
+if [ -w /dev/full ]; then
+  code=0
+  "$PROGRAM" "$example/control" > /dev/full 2> err || code=$?
+  test "$code" = 2
+  grep -q '^controlfmt: the output is incomplete' err
+fi
