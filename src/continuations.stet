@@ -8,24 +8,6 @@ import ./problems { Problem, Reason }
 // a small file into gigabytes of messages.
 const max_quoted_name = 80
 
-// The last line that's neither a comment nor a continuation. A file starts as if after a blank.
-spec fn last_owner(above: [Line]) -> Line {
-  last = above.last() else return :blank
-  if last is :comment(_) | :continuation(_) { last_owner(above[..above.size - 1]) } else { last }
-}
-
-pub spec fn is_forbidden(all_lines: [Line], index: Int) -> Bool {
-  if index < 0 or index >= all_lines.size or all_lines[index] is not :continuation(_) {
-    return false
-  }
-
-  match last_owner(all_lines[..index]) {
-    :blank => true
-    :field(name, _) => not format.may_continue(name)
-    else => false
-  }
-}
-
 // Returns why a continuation line can't follow `owner`, or none if it can. After an unreadable line
 // we can't tell, and that line is reported itself.
 fn refusal(owner: Line) -> Reason? {
@@ -39,17 +21,21 @@ fn refusal(owner: Line) -> Reason? {
 
 pub fn check(all_lines: [Line]) -> List<Problem> {
   // Every forbidden continuation line is reported, and no other line is.
+  spec source_lines = all_lines.map(line => line.meaning())
   claim every index in 0..all_lines.size {
-    if is_forbidden(all_lines, index) {
+    if format.is_forbidden(source_lines, index) {
       any problem in result { problem.line == index + 1 }
     }
   }
 
-  claim every problem in result { is_forbidden(all_lines, problem.line - 1) }
+  claim every problem in result { format.is_forbidden(source_lines, problem.line - 1) }
 
   var problems = List<Problem>(), current = refusal(:blank)
   for index, line in all_lines {
-    invariant current == refusal(last_owner(all_lines[..index]))
+    spec owner = format.last_owner(source_lines[..index])
+
+    invariant (current is not none)
+      == (owner is :blank or (owner is :field(name, _) and not format.may_continue(name)))
 
     match line {
       :comment(_) => {}  // A comment doesn't end a field.

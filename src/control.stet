@@ -2,6 +2,7 @@
 import ./continuations
 import ./dependencies
 import ./fields
+import ./format
 import ./lines
 import ./problems { Problem }
 import ./stanzas { Field, Stanza }
@@ -11,9 +12,9 @@ pub data Rejected { problems: List<Problem> }
 
 pub fn tidy(input: [u8]) -> Text {
   // A file that has a forbidden continuation line is rejected, and that line is named.
-  spec source_lines = lines.split(input.utf8_lossy())
+  spec source_lines = format.read_lines(input.utf8_lossy())
   claim every index in 0..source_lines.size {
-    if continuations.is_forbidden(source_lines, index) {
+    if format.is_forbidden(source_lines, index) {
       fails Rejected { problems } and any problem in problems { problem.line == index + 1 }
     }
   }
