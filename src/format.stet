@@ -4,7 +4,7 @@ import ./fields { ListKind }
 
 // ## Fields
 
-spec fn lower_case(name: [u8]) -> [u8] { name.map(byte => byte.lower_ascii()) }
+pub spec fn lower_case(name: [u8]) -> [u8] { name.map(byte => byte.lower_ascii()) }
 
 const destinations = ascii_set("sbc")
 
@@ -103,5 +103,51 @@ pub spec fn is_forbidden(lines: [Line], index: Int) -> Bool {
     :blank => true
     :field(name, _) => not may_continue(name)
     else => false
+  }
+}
+
+// ## Stanzas
+
+// `rest` has the field's comments and continuation lines, each of them whole.
+pub spec data Field { name: List<u8>, value: List<u8>, rest: List<Line> }
+
+// The comments are those above the first field. A block of only comments is a stanza too.
+pub spec data Stanza { comments: List<List<u8>> = [], fields: List<Field> = [] }
+
+pub spec fn Stanza.is_empty(self) -> Bool { @comments.size == 0 and @fields.size == 0 }
+
+pub spec fn Stanza.with_line(self, line: Line) -> Stanza {
+  if line is :field(name, value) {
+    return Stanza { ..self, fields: @fields + [Field { name, value, rest: [] }] }
+  }
+
+  if @fields.last() is some(last) {
+    return Stanza {
+      ..self,
+      fields: @fields[..@fields.size - 1] + [Field { ..last, rest: last.rest + [line] }],
+    }
+  }
+
+  if line is :comment(text) { Stanza { ..self, comments: @comments + [text] } } else { self }
+}
+
+pub spec data StanzasSoFar { finished: List<Stanza> = [], current: Stanza = Stanza {} }
+
+pub spec fn StanzasSoFar.all(self) -> [Stanza] {
+  if @current.is_empty() { @finished } else { @finished + [@current] }
+}
+
+pub spec fn stanzas_so_far(lines: [Line]) -> StanzasSoFar {
+  last = lines.last() else return StanzasSoFar {}
+  above = stanzas_so_far(lines[..lines.size - 1])
+  if last is :blank { return StanzasSoFar { finished: above.all() } }
+  StanzasSoFar { ..above, current: above.current.with_line(last) }
+}
+
+pub spec fn read_stanzas(lines: [Line]) -> [Stanza] { stanzas_so_far(lines).all() }
+
+pub spec fn Stanza.has_repeated_field(self) -> Bool {
+  any j in 0..@fields.size {
+    any i in 0..j { lower_case(@fields[i].name) == lower_case(@fields[j].name) }
   }
 }

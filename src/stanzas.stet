@@ -1,4 +1,5 @@
 // Groups lines into stanzas and fields.
+import ./format
 import ./lines { Line }
 import ./problems { Problem }
 
@@ -17,6 +18,24 @@ pub data Field {
 
 pub type Extra = comment(Str) | continuation(Str)
 
+pub spec fn Extra.meaning(self) -> format.Line {
+  match self {
+    :comment(text) => :comment(text.bytes)
+    :continuation(text) => :continuation(text.bytes)
+  }
+}
+
+pub spec fn Field.meaning(self) -> format.Field {
+  format.Field { name: @name.bytes, value: @value.bytes, rest: @rest.map(extra => extra.meaning()) }
+}
+
+pub spec fn Stanza.meaning(self) -> format.Stanza {
+  format.Stanza {
+    comments: @comments.map(comment => comment.bytes),
+    fields: @fields.map(field => field.meaning()),
+  }
+}
+
 pub fn Extra.text(self) -> Str {
   match self {
     :comment(text) | :continuation(text) => text
@@ -29,13 +48,38 @@ pub fn Stanza.has_field(self, name: Str) -> Bool {
   @fields.any(field => field.name.equals_no_case_ascii(name))
 }
 
+pub spec fn Stanza.is_in_line_order(self) -> Bool {
+  every j in 0..@fields.size {
+    every i in 0..j { @fields[i].line < @fields[j].line }
+  }
+}
+
 fn Stanza.is_empty(self) -> Bool { @comments.is_empty() and @fields.is_empty() }
 
 // Lines that can't be read, and continuation lines that have no field, are reported elsewhere. They
 // are passed over here, so that the rest of the file can still be checked.
 pub fn group(all_lines: [Line]) -> List<Stanza> {
+  spec source_lines = all_lines.map(line => line.meaning())
+  spec is_readable = every line in all_lines { line is not :unreadable(_) }
+  claim if is_readable {
+    result.map(each => each.meaning()) == format.read_stanzas(source_lines)
+  }
+
+  claim every each in result { each.is_in_line_order() }
+
   var stanzas = List<Stanza>(), stanza = Stanza {}, is_in_field = false
   for index, line in all_lines {
+    spec so_far = format.stanzas_so_far(source_lines[..index])
+
+    invariant if is_readable {
+      is_in_field == (stanza.fields.size > 0)
+        and stanzas.map(each => each.meaning()) == so_far.finished
+        and stanza.meaning() == so_far.current
+    }
+
+    invariant every each in stanzas { each.is_in_line_order() }
+    invariant stanza.is_in_line_order() and every field in stanza.fields { field.line <= index }
+
     match line {
       :blank => {
         if not stanza.is_empty() { stanzas.push(replace(edit stanza, Stanza {})) }
@@ -61,13 +105,31 @@ pub fn group(all_lines: [Line]) -> List<Stanza> {
 
 fn Stanza.extend_field(edit self, take extra: Extra) {
   require not @fields.is_empty()
+  claim @meaning() == (old self).meaning().with_line(extra.meaning())
 
   @fields[@fields.size - 1].rest.push(extra)
 }
 
 pub fn Stanza.check_duplicates(self) -> List<Problem> {
+  claim if @is_in_line_order() { result.is_empty() == not @meaning().has_repeated_field() }
+
   var problems = List<Problem>(), first_lines = Map<Text, Int>()
-  for field in @fields {
+  for index, field in @fields {
+    invariant every i in 0..index { first_lines.has(@fields[i].name.lower_ascii()) }
+    invariant every name, line in first_lines {
+      any i in 0..index {
+        @fields[i].name.lower_ascii() == name and @fields[i].line == line
+      }
+    }
+
+    invariant if @is_in_line_order() {
+      problems.is_empty() == every j in 0..index {
+        every i in 0..j {
+          @fields[i].name.lower_ascii() != @fields[j].name.lower_ascii()
+        }
+      }
+    }
+
     earliest = first_lines.get_or_insert(field.name.lower_ascii(), field.line)
     if earliest != field.line {
       problems.push(Problem { line: field.line, reason: :duplicate_field(field.name, earliest) })
