@@ -151,3 +151,28 @@ pub spec fn Stanza.has_repeated_field(self) -> Bool {
     any i in 0..j { lower_case(@fields[i].name) == lower_case(@fields[j].name) }
   }
 }
+
+// ## Dependency lists
+
+pub const word_ends = ascii_set(" \t,|()[]<>=")
+
+// The size of the word or the punctuation that a text starts with.
+pub spec fn token_size(text: [u8]) -> Int {
+  require text.size > 0
+  claim 1 <= result <= text.size
+
+  if not word_ends.has(text[0]) { return text.find_in_or_end(word_ends) }
+  if text.size >= 2 and text[0] is '<' | '>' and (text[1] == text[0] or text[1] == '=') {
+    2
+  } else {
+    1
+  }
+}
+
+pub spec fn read_tokens(text: [u8]) -> [[u8]] {
+  decreases text.size
+
+  if text.size == 0 { return [] }
+  if spaces.has(text[0]) { return read_tokens(text[1..]) }
+  [text[..token_size(text)]] + read_tokens(text[token_size(text)..])
+}

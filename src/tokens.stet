@@ -1,15 +1,28 @@
 // Cuts the text of a dependency list into words and punctuation.
 import scan
+import ./format
 import ./lines { horizontal_space }
 
 pub data Token { text: Str, line: Int }
 
 const word_ends = ascii_set(" \t,|()[]<>=")
 
+pub spec fn spellings(tokens: [Token]) -> [[u8]] { tokens.map(token => token.text.bytes) }
+
 pub fn split(text: Str, line: Int) -> List<Token> {
+  claim spellings(result) == format.read_tokens(text)
+
   var tokens = List<Token>(), scanner = scan.new(text)
   loop {
+    invariant scanner.text == text and scanner.rest.bytes == text.bytes[scanner.offset()..]
+    invariant spellings(tokens) + format.read_tokens(scanner.rest) == format.read_tokens(text)
+
+    spec rest = scanner.rest.bytes
     scanner.skip_while(horizontal_space)
+    prove every i in 0..=rest.size - scanner.rest.size {
+      format.read_tokens(rest[i..]) == format.read_tokens(rest)
+    }
+
     if scanner.is_at_end() { return tokens }
 
     start = scanner.offset()
