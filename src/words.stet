@@ -1,4 +1,5 @@
 // Says which words are package names, versions, architectures and build profiles.
+import ./layout
 
 const name_bytes = ascii_set_where(c => c.is_letter() or c.is_digit() or c is '+' | '-' | '.')
 const architecture_bytes = ascii_set_where(c => c.is_letter() or c.is_digit() or c == '-')
@@ -22,8 +23,12 @@ fn is_name(word: Str, allowed: AsciiSet) -> Bool {
 // check the rest of the word, each one is replaced by a digit, which is valid anywhere. A malformed
 // one is left in, and no word may hold its `$`.
 fn fill_variables(word: Str) -> Text {
+  claim layout.is_word(result) == layout.is_word(word)
+
   var filled = "", rest = word
   while rest.cut_text("$\{") is (before, some(opened)) {
+    invariant layout.is_word(filled + rest) == layout.is_word(word)
+
     (name, some(after)) = opened.cut('}') else break
     if not is_name(name, variable_bytes) { break }
     filled.add("{before}0")
@@ -37,6 +42,8 @@ pub fn starts_with_variable(word: Str) -> Bool { word.starts_with("$\{") }
 
 // The name may have an architecture qualifier, as in python3:any.
 pub fn is_package(word: Str) -> Bool {
+  claim if result { layout.is_word(word) }
+
   filled = fill_variables(word)
   (name, qualifier) = filled.cut(':')
   if qualifier is some(text) and not is_name(text, architecture_bytes) { return false }
@@ -45,6 +52,8 @@ pub fn is_package(word: Str) -> Bool {
 
 // [epoch:]upstream[-revision], as in Policy 5.6.12.
 pub fn is_version(word: Str) -> Bool {
+  claim if result { layout.is_word(word) }
+
   filled = fill_variables(word)
   (first, after_epoch) = filled.cut(':')
   if after_epoch is not none and not is_made_of(first, ascii_set("0123456789")) { return false }
@@ -55,10 +64,14 @@ pub fn is_version(word: Str) -> Bool {
 }
 
 pub fn is_architecture(word: Str) -> Bool {
+  claim if result { layout.is_word(word) }
+
   is_name(fill_variables(word.trim_prefix("!")), architecture_bytes)
 }
 
 // A package's own profiles hold its name, as in pkg.gtk+3.0.nodoc.
 pub fn is_profile(word: Str) -> Bool {
+  claim if result { layout.is_word(word) }
+
   is_name(fill_variables(word.trim_prefix("!")), profile_bytes)
 }
