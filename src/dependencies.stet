@@ -1,5 +1,6 @@
 // Reads, sorts and writes a whole dependency list.
 import ./fields { ListKind }
+import ./format
 import ./problems { Problem }
 import ./relations { Relation }
 import ./stanzas { Field }
@@ -19,6 +20,23 @@ pub data Group {
   alternatives: List<Relation>,
 }
 
+spec fn texts(comments: [Str]) -> [[u8]] { comments.map(comment => comment.bytes) }
+
+pub spec fn Group.meaning(self) -> format.Group {
+  format.Group { comments: texts(@comments), tokens: relations.spelling(@alternatives) }
+}
+
+pub spec fn DependencyList.meaning(self) -> format.DependencyList {
+  format.DependencyList {
+    groups: @groups.map(group => group.meaning()),
+    comments_below: texts(@comments_below),
+  }
+}
+
+pub spec fn Group.is_well_formed(self) -> Bool {
+  every relation in @alternatives { relation.is_well_formed() }
+}
+
 // A group that hasn't been parsed yet.
 type Entry { comments: List<Str> = [], tokens: List<Token> = [] }
 type FinishedEntry = Entry where not it.tokens.is_empty()
@@ -29,10 +47,25 @@ type Splitter {
   comments: List<Str> = [],
 }
 
+spec fn Entry.meaning(self) -> format.Group {
+  format.Group { comments: texts(@comments), tokens: tokens.spellings(@tokens) }
+}
+
+spec fn Splitter.meaning(self) -> format.ListSoFar {
+  format.ListSoFar {
+    finished: @finished.map(entry => entry.meaning()),
+    current: @current.meaning(),
+    comments: texts(@comments),
+  }
+}
+
 fn Splitter.add_line(edit self, text: Str, line: Int) {
   from text
+  claim @meaning() == (old self).meaning().with_tokens(format.read_tokens(text))
 
-  for token in tokens.split(text, line) {
+  for index, token in tokens.split(text, line) {
+    invariant @meaning() == (old self).meaning().with_tokens(format.read_tokens(text)[..index])
+
     if token.text == "," {
       @finish_entry()
     } else {
@@ -44,16 +77,24 @@ fn Splitter.add_line(edit self, text: Str, line: Int) {
 
 // As in dpkg, a comma with nothing before it is ignored.
 fn Splitter.finish_entry(edit self) {
+  claim @meaning() == (old self).meaning().with_token(",")
+
   if not @current.tokens.is_empty() { @finished.push(replace(edit @current, Entry {})) }
 }
 
 // A group that has a mistake is left out of the result, and the mistake is added to `found`.
 pub fn parse(field: Field, kind: ListKind, edit found: List<Problem>) -> DependencyList {
   from field
+  claim (old found).is_prefix_of(found)
+  claim if found.size == old found.size { result.meaning() == format.read_list(field.meaning()) }
+  claim every group in result.groups { group.is_well_formed() }
 
   var splitter = Splitter {}
   splitter.add_line(field.value, field.line)
+  spec start = splitter.meaning()
   for index, extra in field.rest {
+    invariant splitter.meaning() == start.with_lines(field.meaning().rest[..index])
+
     match extra {
       :comment(text) => splitter.comments.push(text)
       :continuation(text) => splitter.add_line(text, field.line + 1 + index)
@@ -63,7 +104,14 @@ pub fn parse(field: Field, kind: ListKind, edit found: List<Problem>) -> Depende
   splitter.finish_entry()
 
   var groups = List<Group>()
-  for entry in splitter.finished {
+  for index, entry in splitter.finished {
+    invariant (old found).is_prefix_of(found)
+    invariant if found.size == old found.size {
+      groups.map(group => group.meaning()) == splitter.meaning().finished[..index]
+    }
+
+    invariant every group in groups { group.is_well_formed() }
+
     alternatives = relations.parse_alternatives(entry.tokens, kind) catch problem {
       found.push(problem)
       continue

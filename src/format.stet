@@ -176,3 +176,45 @@ pub spec fn read_tokens(text: [u8]) -> [[u8]] {
   if spaces.has(text[0]) { return read_tokens(text[1..]) }
   [text[..token_size(text)]] + read_tokens(text[token_size(text)..])
 }
+
+// What lies between two commas, with the comments that are just above it or in the middle of it.
+pub spec data Group { comments: List<List<u8>> = [], tokens: List<List<u8>> = [] }
+
+pub spec data DependencyList { groups: List<Group>, comments_below: List<List<u8>> }
+
+// `comments` are those that no token has followed yet.
+pub spec data ListSoFar {
+  finished: List<Group> = [],
+  current: Group = Group {},
+  comments: List<List<u8>> = [],
+}
+
+pub spec fn ListSoFar.with_token(self, token: [u8]) -> ListSoFar {
+  if token != "," {
+    current = Group { comments: @current.comments + @comments, tokens: @current.tokens + [token] }
+    return ListSoFar { ..self, current, comments: [] }
+  }
+
+  if @current.tokens.size == 0 { return self }
+  ListSoFar { ..self, finished: @finished + [@current], current: Group {} }
+}
+
+pub spec fn ListSoFar.with_tokens(self, tokens: [[u8]]) -> ListSoFar {
+  last = tokens.last() else return self
+  @with_tokens(tokens[..tokens.size - 1]).with_token(last)
+}
+
+pub spec fn ListSoFar.with_lines(self, lines: [Line]) -> ListSoFar {
+  last = lines.last() else return self
+  above = @with_lines(lines[..lines.size - 1])
+  match last {
+    :comment(text) => ListSoFar { ..above, comments: above.comments + [text] }
+    :continuation(text) => above.with_tokens(read_tokens(text))
+    else => above
+  }
+}
+
+pub spec fn read_list(field: Field) -> DependencyList {
+  end = ListSoFar {}.with_tokens(read_tokens(field.value)).with_lines(field.rest).with_token(",")
+  DependencyList { groups: end.finished, comments_below: end.comments }
+}
