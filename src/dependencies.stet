@@ -1,7 +1,11 @@
 // Reads, sorts and writes a whole dependency list.
+part proofs/dependencies
+
 import ./fields { ListKind }
 import ./format
+import ./layout
 import ./problems { Problem }
+import ./proofs/sorting
 import ./relations { Relation }
 import ./stanzas { Field }
 import ./tokens { Token }
@@ -123,10 +127,18 @@ pub fn parse(field: Field, kind: ListKind, edit found: List<Problem>) -> Depende
   DependencyList { groups, comments_below: splitter.comments }
 }
 
-fn Group.text(self) -> Text { @alternatives.map(relation => relation.text()).join(" | ") }
+fn Group.text(self) -> Text {
+  claim if @is_well_formed() { result == layout.spaced(@meaning().tokens) }
+
+  parts = @alternatives.map(relation => relation.text())
+  proof if @is_well_formed() { relations.spaced_alternatives(@alternatives, parts) }
+  parts.join(" | ")
+}
 
 // Substitution variables go last, as is the custom.
 fn Group.sort_key(self) -> (Bool, Text) {
+  claim if @is_well_formed() { result == layout.sort_key(@meaning()) }
+
   text = @text()
   (words.starts_with_variable(text), text)
 }
@@ -135,8 +147,17 @@ pub fn DependencyList.sort(edit self) {
   // Groups only move as wholes, so none is lost, repeated, split or reordered inside.
   claim is_permutation(@groups, old @groups)
   claim @comments_below == old @comments_below
+  claim if every group in old @groups { group.is_well_formed() } {
+    @meaning() == layout.sorted((old self).meaning())
+  }
 
+  spec unsorted = @groups
   @groups.sort_by(group => group.sort_key())
+  proof if every group in unsorted { group.is_well_formed() } {
+    prove @groups.sorted(comes_before)
+    prove keeps_ties(@groups, unsorted, comes_before)
+    stable_sort_follows_layout(@groups, unsorted)
+  }
 }
 
 // A list that's too wide gets a line for each group, if it may be folded. So does one that has

@@ -18,3 +18,32 @@ pub spec fn spaced(tokens: [[u8]]) -> [u8] {
   if tokens.size == 1 { return last }
   spaced(tokens[..tokens.size - 1]) + gap(tokens[tokens.size - 2], last) + last
 }
+
+// ## Lists
+
+// Groups are sorted by their bytes, with substitution variables last.
+pub spec fn sort_key(group: format.Group) -> (Bool, [u8]) {
+  text = spaced(group.tokens)
+  (text.starts_with("$\{"), text)
+}
+
+pub spec fn comes_before(a: format.Group, b: format.Group) -> Bool { sort_key(a) < sort_key(b) }
+
+// The positions of the first `count` groups, in the order that they're written in. This is an
+// insertion sort, so groups that tie keep their order.
+pub spec fn order(groups: [format.Group], count: Int) -> [Int] {
+  require 0 <= count <= groups.size
+  decreases count
+  claim result.size == count and every position in result { 0 <= position < count }
+
+  if count == 0 { return [] }
+  earlier = order(groups, count - 1)
+  at = earlier.find_where(position => comes_before(groups[count - 1], groups[position]))
+    else count - 1
+  earlier[..at] + [count - 1] + earlier[at..]
+}
+
+pub spec fn sorted(list: format.DependencyList) -> format.DependencyList {
+  groups = order(list.groups, list.groups.size).map(position => list.groups[position])
+  format.DependencyList { ..list, groups }
+}

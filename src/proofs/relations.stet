@@ -35,3 +35,29 @@ proof fn spaced_limit(package: [u8], limit: VersionLimit) {
 
   unfold layout.spaced([package] + limit.spelling()) 5
 }
+
+proof fn ends_of_relation(relation: Relation) {
+  require relation.is_well_formed()
+
+  spec spelled = relation.spelling()
+  claim spelled.size > 0 and spelled[spelled.size - 1] is not "(" | "[" | "<"
+}
+
+pub proof fn spaced_alternatives(alternatives: [Relation], parts: [Text]) {
+  require parts.size == alternatives.size
+  require every i, relation in alternatives {
+    relation.is_well_formed() and parts[i] == layout.spaced(relation.spelling())
+  }
+
+  claim parts.join(" | ") == layout.spaced(spelling(alternatives))
+
+  if alternatives.size > 1 {
+    earlier = alternatives[..alternatives.size - 1]
+    last = alternatives[alternatives.size - 1]
+    spaced_alternatives(earlier, parts[..parts.size - 1])
+    ends_of_relation(earlier[earlier.size - 1])
+    ends_of_relation(last)
+    prove layout.spaced(spelling(earlier) + ["|".bytes]) == layout.spaced(spelling(earlier)) + " |"
+    spaced_in_two(spelling(earlier) + ["|".bytes], last.spelling())
+  }
+}
