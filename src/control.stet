@@ -3,6 +3,7 @@ import ./continuations
 import ./dependencies
 import ./fields
 import ./format
+import ./layout
 import ./lines
 import ./problems { Problem }
 import ./stanzas { Field, Stanza }
@@ -18,6 +19,8 @@ pub fn tidy(input: [u8]) -> Text {
       fails Rejected { problems } and any problem in problems { problem.line == index + 1 }
     }
   }
+
+  claim if succeeds { result == layout.tidied(input) }
 
   text = input.utf8_lossy()
   all_lines = lines.split(text)
@@ -39,27 +42,75 @@ pub fn tidy(input: [u8]) -> Text {
 // Says whether this is a source package's debian/control. A .dsc or a .changes starts with a Source
 // too, but has a Format.
 fn is_source_control(all_stanzas: [Stanza]) -> Bool {
+  claim result == layout.is_source_control(all_stanzas.map(stanza => stanza.meaning()))
+
   first = all_stanzas.first_where(stanza => not stanza.fields.is_empty()) else return false
   first.has_field("Source") and not first.has_field("Package") and not first.has_field("Format")
 }
 
 // The result is only complete if nothing was added to `found`.
 fn tidy_stanzas(all_stanzas: [Stanza], edit found: List<Problem>) -> Text {
+  spec tidied = layout.tidied_stanzas(all_stanzas.map(stanza => stanza.meaning()))
+  claim (old found).is_prefix_of(found)
+  claim if found.size == old found.size { result == layout.written(layout.file_lines(tidied)) }
+
   is_source = is_source_control(all_stanzas)
   var output = ""
   for index, stanza in all_stanzas {
-    found.append(stanza.check_duplicates())
-    if index > 0 { output.add("\n") }
-    for comment in stanza.comments { output.add("{comment}\n") }
-    for field in stanza.fields {
-      for line in tidy_field(field, is_source, edit found) { output.add("{line}\n") }
+    invariant (old found).is_prefix_of(found)
+    invariant if found.size == old found.size {
+      output == layout.written(layout.file_lines(tidied[..index]))
     }
+
+    if index > 0 { output.add("\n") }
+    add_stanza(edit output, stanza, is_source, edit found)
   }
 
   output
 }
 
+fn add_stanza(edit output: Text, stanza: Stanza, is_source: Bool, edit found: List<Problem>) {
+  spec tidied = layout.tidied_stanza(stanza.meaning(), is_source)
+  claim (old found).is_prefix_of(found)
+  claim if found.size == old found.size {
+    output == old output + layout.written(layout.stanza_lines(tidied))
+  }
+
+  found.append(stanza.check_duplicates())
+  for index, comment in stanza.comments {
+    invariant output == old output + layout.written(layout.comment_lines(tidied.comments)[..index])
+
+    output.add("{comment}\n")
+  }
+
+  for index, field in stanza.fields {
+    invariant (old found).is_prefix_of(found)
+    invariant if found.size == old found.size {
+      output
+        == old output + layout.written(
+          layout.comment_lines(tidied.comments)
+            + tidied.fields[..index].flat_map(layout.field_lines)
+        )
+    }
+
+    field_lines = tidy_field(field, is_source, edit found)
+    spec above = output
+    for at, line in field_lines {
+      invariant if found.size == old found.size {
+        output == above + layout.written(layout.field_lines(tidied.fields[index])[..at])
+      }
+
+      output.add("{line}\n")
+    }
+  }
+}
+
 fn tidy_field(field: Field, is_source: Bool, edit found: List<Problem>) -> List<Text> {
+  claim (old found).is_prefix_of(found)
+  claim if found.size == old found.size {
+    stanzas.spells(result, layout.field_lines(layout.tidied_field(field.meaning(), is_source)))
+  }
+
   :relationship(kind) = fields.kind_of(field.name) else return field.unchanged_lines()
   var list = dependencies.parse(field, kind, edit found)
   list.sort()

@@ -41,6 +41,10 @@ pub spec fn Group.is_well_formed(self) -> Bool {
   every relation in @alternatives { relation.is_well_formed() }
 }
 
+pub spec fn DependencyList.is_well_formed(self) -> Bool {
+  every group in @groups { group.is_well_formed() }
+}
+
 // A group that hasn't been parsed yet.
 type Entry { comments: List<Str> = [], tokens: List<Token> = [] }
 type FinishedEntry = Entry where not it.tokens.is_empty()
@@ -91,7 +95,7 @@ pub fn parse(field: Field, kind: ListKind, edit found: List<Problem>) -> Depende
   from field
   claim (old found).is_prefix_of(found)
   claim if found.size == old found.size { result.meaning() == format.read_list(field.meaning()) }
-  claim every group in result.groups { group.is_well_formed() }
+  claim result.is_well_formed()
 
   var splitter = Splitter {}
   splitter.add_line(field.value, field.line)
@@ -147,8 +151,8 @@ pub fn DependencyList.sort(edit self) {
   // Groups only move as wholes, so none is lost, repeated, split or reordered inside.
   claim is_permutation(@groups, old @groups)
   claim @comments_below == old @comments_below
-  claim if every group in old @groups { group.is_well_formed() } {
-    @meaning() == layout.sorted((old self).meaning())
+  claim if (old self).is_well_formed() {
+    @is_well_formed() and @meaning() == layout.sorted((old self).meaning())
   }
 
   spec unsorted = @groups
@@ -163,6 +167,10 @@ pub fn DependencyList.sort(edit self) {
 // A list that's too wide gets a line for each group, if it may be folded. So does one that has
 // comments among its groups, which was folded already.
 pub fn DependencyList.lines(self, name: Str, may_fold: Bool) -> List<Text> {
+  claim if @is_well_formed() {
+    stanzas.spells(result, layout.field_lines(layout.list_field(name, @meaning(), may_fold)))
+  }
+
   one_line = stanzas.first_line(name, @groups.map(group => group.text()).join(", "))
   has_comments = @groups.any(group => not group.comments.is_empty())
   must_fold = has_comments or (may_fold and one_line.size > max_width)
@@ -174,8 +182,17 @@ pub fn DependencyList.lines(self, name: Str, may_fold: Bool) -> List<Text> {
 
 // The last group gets no comma, since only a debian/control may have one there.
 fn DependencyList.folded_lines(self, name: Str) -> List<Text> {
+  spec first = format.Line.field(name.bytes, "")
+  claim if @is_well_formed() {
+    stanzas.spells(result, [first] + layout.folded(@meaning().groups, @groups.size))
+  }
+
   var output: List<Text> = [stanzas.first_line(name, "")]
   for index, group in @groups {
+    invariant if @is_well_formed() {
+      stanzas.spells(output, [first] + layout.folded(@meaning().groups, index))
+    }
+
     for comment in group.comments { output.push(comment) }
     comma = if index < @groups.size - 1 { "," } else { "" }
     output.push(" {group.text()}{comma}")

@@ -114,6 +114,14 @@ pub spec data Field { name: List<u8>, value: List<u8>, rest: List<Line> }
 // The comments are those above the first field. A block of only comments is a stanza too.
 pub spec data Stanza { comments: List<List<u8>> = [], fields: List<Field> = [] }
 
+pub spec fn Field.is_continued(self) -> Bool {
+  any line in @rest { line is :continuation(_) }
+}
+
+pub spec fn Stanza.has_field(self, lower_name: [u8]) -> Bool {
+  any field in @fields { lower_case(field.name) == lower_name }
+}
+
 pub spec fn Stanza.is_empty(self) -> Bool { @comments.size == 0 and @fields.size == 0 }
 
 pub spec fn Stanza.with_line(self, line: Line) -> Stanza {
@@ -145,6 +153,8 @@ pub spec fn stanzas_so_far(lines: [Line]) -> StanzasSoFar {
 }
 
 pub spec fn read_stanzas(lines: [Line]) -> [Stanza] { stanzas_so_far(lines).all() }
+
+pub spec fn read(text: [u8]) -> [Stanza] { read_stanzas(read_lines(text)) }
 
 pub spec fn Stanza.has_repeated_field(self) -> Bool {
   any j in 0..@fields.size {

@@ -1,5 +1,5 @@
 // How a tidied copy is laid out, written for the claims. Like format.stet, it isn't built.
-import ./format
+import ./format { DependencyList, Field, Group, Line, Stanza }
 
 // ## Groups
 
@@ -22,16 +22,16 @@ pub spec fn spaced(tokens: [[u8]]) -> [u8] {
 // ## Lists
 
 // Groups are sorted by their bytes, with substitution variables last.
-pub spec fn sort_key(group: format.Group) -> (Bool, [u8]) {
+pub spec fn sort_key(group: Group) -> (Bool, [u8]) {
   text = spaced(group.tokens)
   (text.starts_with("$\{"), text)
 }
 
-pub spec fn comes_before(a: format.Group, b: format.Group) -> Bool { sort_key(a) < sort_key(b) }
+pub spec fn comes_before(a: Group, b: Group) -> Bool { sort_key(a) < sort_key(b) }
 
 // The positions of the first `count` groups, in the order that they're written in. This is an
 // insertion sort, so groups that tie keep their order.
-pub spec fn order(groups: [format.Group], count: Int) -> [Int] {
+pub spec fn order(groups: [Group], count: Int) -> [Int] {
   require 0 <= count <= groups.size
   decreases count
   claim result.size == count and every position in result { 0 <= position < count }
@@ -43,7 +43,80 @@ pub spec fn order(groups: [format.Group], count: Int) -> [Int] {
   earlier[..at] + [count - 1] + earlier[at..]
 }
 
-pub spec fn sorted(list: format.DependencyList) -> format.DependencyList {
+pub spec fn sorted(list: DependencyList) -> DependencyList {
   groups = order(list.groups, list.groups.size).map(position => list.groups[position])
-  format.DependencyList { ..list, groups }
+  DependencyList { ..list, groups }
 }
+
+pub spec fn comment_lines(comments: [[u8]]) -> [Line] { comments.map(text => Line.comment(text)) }
+
+pub spec fn on_one_line(groups: [Group]) -> [u8] {
+  groups.map(group => spaced(group.tokens)).join(", ")
+}
+
+// The lines for the first `count` groups of a folded list.
+pub spec fn folded(groups: [Group], count: Int) -> [Line] {
+  require 0 <= count <= groups.size
+  decreases count
+
+  if count == 0 { return [] }
+  group = groups[count - 1]
+  text = " " + spaced(group.tokens) + if count < groups.size { "," } else { "" }
+  folded(groups, count - 1) + comment_lines(group.comments) + [Line.continuation(text)]
+}
+
+pub spec fn list_field(name: [u8], list: DependencyList, may_fold: Bool) -> Field {
+  is_too_wide = line_text(:field(name, on_one_line(list.groups))).size > 79
+  below = comment_lines(list.comments_below)
+  if (may_fold and is_too_wide) or any group in list.groups { group.comments.size > 0 } {
+    Field { name, value: "", rest: folded(list.groups, list.groups.size) + below }
+  } else {
+    Field { name, value: on_one_line(list.groups), rest: below }
+  }
+}
+
+// ## Files
+
+pub spec fn tidied_field(field: Field, is_source: Bool) -> Field {
+  if format.list_kind(field.name) is none { return field }
+  list_field(field.name, sorted(format.read_list(field)), is_source or field.is_continued())
+}
+
+pub spec fn tidied_stanza(stanza: Stanza, is_source: Bool) -> Stanza {
+  Stanza { ..stanza, fields: stanza.fields.map(field => tidied_field(field, is_source)) }
+}
+
+pub spec fn is_source_control(stanzas: [Stanza]) -> Bool {
+  first = stanzas.first_where(stanza => stanza.fields.size > 0) else return false
+  first.has_field("source") and not first.has_field("package") and not first.has_field("format")
+}
+
+pub spec fn tidied_stanzas(stanzas: [Stanza]) -> [Stanza] {
+  stanzas.map(stanza => tidied_stanza(stanza, is_source_control(stanzas)))
+}
+
+pub spec fn line_text(line: Line) -> [u8] {
+  match line {
+    :field(name, value) => if value.size == 0 { name + ":" } else { name + ": " + value }
+    :comment(text) | :continuation(text) => text
+    :blank | :unreadable => ""
+  }
+}
+
+pub spec fn field_lines(field: Field) -> [Line] {
+  [Line.field(field.name, field.value)] + field.rest
+}
+
+pub spec fn stanza_lines(stanza: Stanza) -> [Line] {
+  comment_lines(stanza.comments) + stanza.fields.flat_map(field_lines)
+}
+
+pub spec fn file_lines(stanzas: [Stanza]) -> [Line] {
+  last = stanzas.last() else return []
+  if stanzas.size == 1 { return stanza_lines(last) }
+  file_lines(stanzas[..stanzas.size - 1]) + [Line.blank] + stanza_lines(last)
+}
+
+pub spec fn written(lines: [Line]) -> [u8] { lines.flat_map(line => line_text(line) + "\n") }
+
+pub spec fn tidied(text: [u8]) -> [u8] { written(file_lines(tidied_stanzas(format.read(text)))) }

@@ -1,5 +1,6 @@
 // Groups lines into stanzas and fields.
 import ./format
+import ./layout
 import ./lines { Line }
 import ./problems { Problem }
 
@@ -45,6 +46,8 @@ pub fn Extra.text(self) -> Str {
 pub fn Field.is_continued(self) -> Bool { @rest.any(extra => extra is :continuation(_)) }
 
 pub fn Stanza.has_field(self, name: Str) -> Bool {
+  claim result == @meaning().has_field(format.lower_case(name))
+
   @fields.any(field => field.name.equals_no_case_ascii(name))
 }
 
@@ -139,6 +142,11 @@ pub fn Stanza.check_duplicates(self) -> List<Problem> {
   problems
 }
 
+// Says whether these are the texts of those lines.
+pub spec fn spells(texts: [Text], lines: [format.Line]) -> Bool {
+  texts.size == lines.size and every index, text in texts { text == layout.line_text(lines[index]) }
+}
+
 // Returns the line that starts a field, with one space after its colon.
 pub fn first_line(name: Str, value: Str) -> Text {
   if value.is_empty() { "{name}:" } else { "{name}: {value}" }
@@ -148,6 +156,7 @@ pub fn Field.unchanged_lines(self) -> List<Text> {
   // Every line below the first is written exactly as it was read, and in the same place.
   claim result.size == 1 + @rest.size
   claim every index in 0..@rest.size { result[index + 1] == @rest[index].text() }
+  claim spells(result, layout.field_lines(@meaning()))
 
   var output: List<Text> = [first_line(@name, @value)]
   for extra in @rest { output.push(extra.text()) }
