@@ -52,7 +52,7 @@ pub spec fn may_continue(name: [u8]) -> Bool {
 
 // ## Lines
 
-const spaces = ascii_set(" \t")
+pub const spaces = ascii_set(" \t")
 
 pub spec type Line =
   | blank
