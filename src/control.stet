@@ -20,7 +20,8 @@ pub fn tidy(input: [u8]) -> Text {
     }
   }
 
-  claim if succeeds { result == layout.tidied(input) }
+  // promises.stet proves what follows from this.
+  claim if succeeds { format.is_readable(input) and result == layout.tidied(input) }
 
   text = input.utf8_lossy()
   all_lines = lines.split(text)

@@ -89,6 +89,10 @@ pub spec fn is_well_encoded(text: [u8]) -> Bool {
   is_utf8(text) and every at, byte in text { byte != '\r' or text.get(at + 1) == '\n' }
 }
 
+pub spec fn is_readable(text: [u8]) -> Bool {
+  is_well_encoded(text) and every line in read_lines(text) { line is not :unreadable }
+}
+
 // The last line that's neither a comment nor a continuation. A file starts as if after a blank.
 pub spec fn last_owner(above: [Line]) -> Line {
   last = above.last() else return :blank

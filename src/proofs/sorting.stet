@@ -1,5 +1,5 @@
 // What layout.order does to a list.
-import ../format { Group }
+import ../format { DependencyList, Group }
 import ../layout { comes_before, order }
 
 pub proof fn order_has_each_once(groups: [Group], count: Int) {
@@ -22,4 +22,14 @@ pub proof fn order_is_sorted_and_stable(groups: [Group], count: Int) {
   }
 
   if count > 0 { order_is_sorted_and_stable(groups, count - 1) }
+}
+
+pub proof fn sorting_only_reorders(list: DependencyList) {
+  claim is_permutation(layout.sorted(list).groups, list.groups)
+  claim layout.sorted(list).groups.sorted(comes_before)
+
+  positions = order(list.groups, list.groups.size)
+  order_has_each_once(list.groups, list.groups.size)
+  order_is_sorted_and_stable(list.groups, list.groups.size)
+  keeps_ties_by_indexes(layout.sorted(list).groups, list.groups, positions, comes_before)
 }

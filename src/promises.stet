@@ -1,0 +1,48 @@
+// What SPEC.md promises, from the bytes of a file to the bytes of its copy.
+import ./control
+import ./format { Field, Stanza }
+import ./layout
+import ./proofs/reading_files
+
+// Only a dependency list may change, and only in its spacing and the order of its groups. A group
+// keeps its comments, and its tokens in their order, so its alternatives keep theirs.
+spec fn is_same_field(a: Field, b: Field) -> Bool {
+  if format.list_kind(a.name) is none { return a == b }
+
+  a.name == b.name
+    and is_permutation(format.read_list(a).groups, format.read_list(b).groups)
+    and format.read_list(a).comments_below == format.read_list(b).comments_below
+}
+
+spec fn is_same_stanza(a: Stanza, b: Stanza) -> Bool {
+  a.comments == b.comments
+    and a.fields.size == b.fields.size
+    and every i, field in a.fields { is_same_field(field, b.fields[i]) }
+}
+
+spec fn has_same_meaning(a: [Stanza], b: [Stanza]) -> Bool {
+  a.size == b.size and every i, stanza in a { is_same_stanza(stanza, b[i]) }
+}
+
+// Tidying never changes meaning.
+pub proof fn meaning_is_kept(input: [u8]) {
+  claim if control.tidy(input) returns output {
+    has_same_meaning(format.read(output), format.read(input))
+  }
+
+  if format.is_readable(input) { reading_files.copy_reads_back(input) }
+}
+
+// Every dependency list in a copy is in order.
+pub proof fn lists_are_sorted(input: [u8]) {
+  claim if control.tidy(input) returns output {
+    every stanza in format.read(output) {
+      every field in stanza.fields {
+        format.list_kind(field.name) is none
+          or format.read_list(field).groups.sorted(layout.comes_before)
+      }
+    }
+  }
+
+  if format.is_readable(input) { reading_files.copy_reads_back(input) }
+}

@@ -1,0 +1,53 @@
+// What's found when a tidied copy is read.
+import ../format { Field, Stanza, read_list }
+import ../layout { tidied_field, tidied_stanzas }
+import ./reading_lines
+import ./reading_lists
+import ./reading_stanzas { is_writable_field, is_writable_stanza }
+import ./sorting
+
+// Says whether `tidied` could be written, and has the same list as `field` but in order.
+pub spec fn reads_back(tidied: Field, field: Field) -> Bool {
+  if tidied.name != field.name or not is_writable_field(tidied) { return false }
+  if format.list_kind(field.name) is none { return true }
+
+  is_permutation(read_list(tidied).groups, read_list(field).groups)
+    and read_list(tidied).groups.sorted(layout.comes_before)
+    and read_list(tidied) == layout.sorted(read_list(field))
+}
+
+proof fn field_reads_back(field: Field, is_source: Bool) {
+  require is_writable_field(field)
+  claim reads_back(tidied_field(field, is_source), field)
+
+  reading_lists.list_is_writable(field)
+  sorting.sorting_only_reorders(read_list(field))
+  reading_lists.list_reads_back(
+    field.name,
+    layout.sorted(read_list(field)),
+    is_source or field.is_continued(),
+  )
+}
+
+pub proof fn copy_reads_back(input: [u8]) {
+  require format.is_readable(input)
+
+  spec stanzas = format.read(input)
+  spec tidied = tidied_stanzas(stanzas)
+  claim format.read(layout.tidied(input)) == tidied
+  claim every i, stanza in stanzas {
+    every j, field in stanza.fields { reads_back(tidied[i].fields[j], field) }
+  }
+
+  reading_lines.lines_are_writable(input)
+  reading_stanzas.stanzas_are_writable(format.read_lines(input))
+  prove every stanza in stanzas { is_writable_stanza(stanza) }
+  prove every i, stanza in stanzas {
+    every j, field in stanza.fields { reads_back(tidied[i].fields[j], field) }
+  } by {
+    field_reads_back(field, layout.is_source_control(stanzas))
+  }
+
+  reading_stanzas.stanzas_read_back(tidied)
+  reading_lines.lines_read_back(layout.file_lines(tidied))
+}
