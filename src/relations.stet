@@ -2,6 +2,7 @@
 part proofs/relations
 
 import ./fields { ListKind }
+import ./grammar
 import ./layout
 import ./problems { Problem, Reason }
 import ./tokens { Token, spellings }
@@ -97,6 +98,8 @@ pub fn Relation.text(self) -> Text {
 pub fn parse_alternatives(entry: [Token], kind: ListKind) -> List<Relation> {
   require not entry.is_empty()
 
+  claim succeeds == grammar.is_valid_group(spellings(entry), kind)
+
   // Every token is kept, in its place.
   claim if succeeds { spelling(result) == spellings(entry) }
   claim if succeeds {
@@ -106,6 +109,9 @@ pub fn parse_alternatives(entry: [Token], kind: ListKind) -> List<Relation> {
   var parser = Parser { kind, rest: entry, line: entry[0].line }
   var alternatives: List<Relation> = [parser.relation()]
   while parser.eat("|") {
+    invariant parser.kind == kind
+    invariant grammar.is_valid_group(spellings(entry), kind)
+      == grammar.are_more_alternatives(parser.unread(), kind)
     invariant alternatives.size > 0 and spelling(alternatives) + parser.unread() == spellings(entry)
 
     if not kind.allows_alternatives { fail parser.problem(:alternatives_not_allowed) }
@@ -151,6 +157,7 @@ fn Parser.expected(self, what: Str) -> Problem {
 
 fn Parser.word(edit self, what: Str, is_valid: fn(Str) -> Bool) -> Str {
   from self
+  claim succeeds == (old @peek() is some(next) and is_valid(next))
   claim if succeeds {
     old @unread() == [result.bytes] + @unread() and is_valid(result)
   }
@@ -162,6 +169,8 @@ fn Parser.word(edit self, what: Str, is_valid: fn(Str) -> Bool) -> Str {
 }
 
 fn Parser.relation(edit self) -> Relation {
+  claim grammar.after_relation(old @unread(), old @kind)
+    == if succeeds { some(@unread()) } else { none }
   claim if succeeds {
     old @unread() == result.spelling() + @unread() and result.is_well_formed()
   }
@@ -172,6 +181,8 @@ fn Parser.relation(edit self) -> Relation {
   var profile_lists = List<List<Str>>()
   spec after_architectures = @unread()
   while @eat("<") {
+    invariant grammar.after_profile_lists(@unread())
+      == grammar.after_profile_lists(after_architectures)
     invariant after_architectures
       == profile_lists.flat_map(profiles => bracketed("<", profiles, ">")) + @unread()
     invariant every profiles in profile_lists { profiles.size > 0 and are_words(profiles) }
@@ -183,6 +194,8 @@ fn Parser.relation(edit self) -> Relation {
 }
 
 fn Parser.operator(edit self) -> Operator {
+  claim succeeds
+    == (old @unread().first() is some(next) and next is "<<" | "<=" | "=" | ">=" | ">>")
   claim if succeeds { old @unread() == [result.symbol.bytes] + @unread() }
 
   for operator in Operator.all {
@@ -193,6 +206,8 @@ fn Parser.operator(edit self) -> Operator {
 }
 
 fn Parser.version_limit(edit self) -> VersionLimit {
+  claim grammar.after_limit(old @unread(), old @kind)
+    == if succeeds { some(@unread()) } else { none }
   claim if succeeds {
     ["(".bytes] + old @unread() == result.spelling() + @unread() and layout.is_word(result.version)
   }
@@ -206,6 +221,7 @@ fn Parser.version_limit(edit self) -> VersionLimit {
 }
 
 fn Parser.architectures(edit self) -> List<Str> {
+  claim grammar.after_architectures(old @unread()) == if succeeds { some(@unread()) } else { none }
   claim if succeeds {
     ["[".bytes] + old @unread() == bracketed("[", result, "]") + @unread()
   }
@@ -214,6 +230,8 @@ fn Parser.architectures(edit self) -> List<Str> {
 
   var names: List<Str> = [@word("an architecture", words.is_architecture)]
   while not @eat("]") {
+    invariant grammar.after_words(@unread(), :architecture, "]")
+      == grammar.after_words(old @unread(), :architecture, "]")
     invariant old @unread() == names.map(name => name.bytes) + @unread()
     invariant names.size > 0 and are_words(names)
 
@@ -227,6 +245,7 @@ fn Parser.architectures(edit self) -> List<Str> {
 }
 
 fn Parser.profiles(edit self) -> List<Str> {
+  claim grammar.after_profiles(old @unread()) == if succeeds { some(@unread()) } else { none }
   claim if succeeds {
     ["<".bytes] + old @unread() == bracketed("<", result, ">") + @unread()
   }
@@ -235,6 +254,8 @@ fn Parser.profiles(edit self) -> List<Str> {
 
   var names: List<Str> = [@word("a build profile", words.is_profile)]
   while not @eat(">") {
+    invariant grammar.after_words(@unread(), :profile, ">")
+      == grammar.after_words(old @unread(), :profile, ">")
     invariant old @unread() == names.map(name => name.bytes) + @unread()
     invariant names.size > 0 and are_words(names)
 
