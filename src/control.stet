@@ -3,6 +3,7 @@ import ./continuations
 import ./dependencies
 import ./fields
 import ./format
+import ./grammar
 import ./layout
 import ./lines
 import ./problems { Problem }
@@ -20,8 +21,12 @@ pub fn tidy(input: [u8]) -> Text {
     }
   }
 
+  // Just the valid files are accepted, and any other has at least one mistake to show.
+  claim succeeds == grammar.is_valid(input)
+  claim if fails Rejected { problems } { problems.size > 0 }
+
   // promises.stet proves what follows from this.
-  claim if succeeds { format.is_readable(input) and result == layout.tidied(input) }
+  claim if succeeds { result == layout.tidied(input) }
 
   text = input.utf8_lossy()
   all_lines = lines.split(text)
@@ -51,14 +56,25 @@ fn is_source_control(all_stanzas: [Stanza]) -> Bool {
 
 // The result is only complete if nothing was added to `found`.
 fn tidy_stanzas(all_stanzas: [Stanza], edit found: List<Problem>) -> Text {
+  spec is_in_line_order = every stanza in all_stanzas { stanza.is_in_line_order() }
   spec tidied = layout.tidied_stanzas(all_stanzas.map(stanza => stanza.meaning()))
   claim (old found).is_prefix_of(found)
+  claim if is_in_line_order {
+    (found.size == old found.size)
+      == every stanza in all_stanzas { grammar.is_valid_stanza(stanza.meaning()) }
+  }
+
   claim if found.size == old found.size { result == layout.written(layout.file_lines(tidied)) }
 
   is_source = is_source_control(all_stanzas)
   var output = ""
   for index, stanza in all_stanzas {
     invariant (old found).is_prefix_of(found)
+    invariant if is_in_line_order {
+      (found.size == old found.size)
+        == every each in all_stanzas[..index] { grammar.is_valid_stanza(each.meaning()) }
+    }
+
     invariant if found.size == old found.size {
       output == layout.written(layout.file_lines(tidied[..index]))
     }
@@ -73,6 +89,10 @@ fn tidy_stanzas(all_stanzas: [Stanza], edit found: List<Problem>) -> Text {
 fn add_stanza(edit output: Text, stanza: Stanza, is_source: Bool, edit found: List<Problem>) {
   spec tidied = layout.tidied_stanza(stanza.meaning(), is_source)
   claim (old found).is_prefix_of(found)
+  claim if stanza.is_in_line_order() {
+    (found.size == old found.size) == grammar.is_valid_stanza(stanza.meaning())
+  }
+
   claim if found.size == old found.size {
     output == old output + layout.written(layout.stanza_lines(tidied))
   }
@@ -86,6 +106,12 @@ fn add_stanza(edit output: Text, stanza: Stanza, is_source: Bool, edit found: Li
 
   for index, field in stanza.fields {
     invariant (old found).is_prefix_of(found)
+    invariant if stanza.is_in_line_order() {
+      (found.size == old found.size)
+        == (not stanza.meaning().has_repeated_field()
+          and every each in stanza.fields[..index] { grammar.is_valid_field(each.meaning()) })
+    }
+
     invariant if found.size == old found.size {
       output
         == old output + layout.written(
@@ -108,6 +134,7 @@ fn add_stanza(edit output: Text, stanza: Stanza, is_source: Bool, edit found: Li
 
 fn tidy_field(field: Field, is_source: Bool, edit found: List<Problem>) -> List<Text> {
   claim (old found).is_prefix_of(found)
+  claim (found.size == old found.size) == grammar.is_valid_field(field.meaning())
   claim if found.size == old found.size {
     stanzas.spells(result, layout.field_lines(layout.tidied_field(field.meaning(), is_source)))
   }

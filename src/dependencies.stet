@@ -3,6 +3,7 @@ part proofs/dependencies
 
 import ./fields { ListKind }
 import ./format
+import ./grammar
 import ./layout
 import ./problems { Problem }
 import ./proofs/sorting
@@ -94,6 +95,8 @@ fn Splitter.finish_entry(edit self) {
 pub fn parse(field: Field, kind: ListKind, edit found: List<Problem>) -> DependencyList {
   from field
   claim (old found).is_prefix_of(found)
+  claim (found.size == old found.size)
+    == grammar.are_valid_groups(format.read_list(field.meaning()).groups, kind)
   claim if found.size == old found.size { result.meaning() == format.read_list(field.meaning()) }
   claim result.is_well_formed()
 
@@ -114,6 +117,8 @@ pub fn parse(field: Field, kind: ListKind, edit found: List<Problem>) -> Depende
   var groups = List<Group>()
   for index, entry in splitter.finished {
     invariant (old found).is_prefix_of(found)
+    invariant (found.size == old found.size)
+      == grammar.are_valid_groups(splitter.meaning().finished[..index], kind)
     invariant if found.size == old found.size {
       groups.map(group => group.meaning()) == splitter.meaning().finished[..index]
     }

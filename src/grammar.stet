@@ -1,6 +1,7 @@
 // Which files are valid, written for the claims. Like format.stet, it isn't built.
 import ./fields { ListKind }
 import ./words
+import ./format { Field, Stanza }
 
 // ## Words
 
@@ -94,4 +95,34 @@ pub spec fn are_more_alternatives(tokens: [[u8]], kind: ListKind) -> Bool {
 
 pub spec fn is_valid_group(tokens: [[u8]], kind: ListKind) -> Bool {
   after_relation(tokens, kind) is some(rest) and are_more_alternatives(rest, kind)
+}
+
+// ## Files
+
+pub spec fn are_valid_groups(groups: [format.Group], kind: ListKind) -> Bool {
+  every group in groups { is_valid_group(group.tokens, kind) }
+}
+
+pub spec fn is_valid_field(field: Field) -> Bool {
+  kind = format.list_kind(field.name) else return true
+  are_valid_groups(format.read_list(field).groups, kind)
+}
+
+pub spec fn is_valid_stanza(stanza: Stanza) -> Bool {
+  not stanza.has_repeated_field() and every field in stanza.fields { is_valid_field(field) }
+}
+
+pub spec fn has_no_forbidden_line(lines: [format.Line]) -> Bool {
+  every index in 0..lines.size { not format.is_forbidden(lines, index) }
+}
+
+pub spec fn has_a_field(lines: [format.Line]) -> Bool {
+  any line in lines { line is :field(_, _) }
+}
+
+pub spec fn is_valid(text: [u8]) -> Bool {
+  format.is_readable(text)
+    and has_no_forbidden_line(format.read_lines(text))
+    and has_a_field(format.read_lines(text))
+    and every stanza in format.read(text) { is_valid_stanza(stanza) }
 }
