@@ -1,8 +1,10 @@
 // What SPEC.md promises, from the bytes of a file to the bytes of its copy.
 import ./control
 import ./format { Field, Stanza }
+import ./grammar
 import ./layout
 import ./proofs/reading_files
+import ./proofs/valid_copy
 
 // Only a dependency list may change, and only in its spacing and the order of its groups. A group
 // keeps its comments, and its tokens in their order, so its alternatives keep theirs.
@@ -45,4 +47,11 @@ pub proof fn lists_are_sorted(input: [u8]) {
   }
 
   if format.is_readable(input) { reading_files.copy_reads_back(input) }
+}
+
+// A copy is always accepted.
+pub proof fn copy_is_accepted(input: [u8]) {
+  claim if control.tidy(input) returns output { control.tidy(output) succeeds }
+
+  if grammar.is_valid(input) and is_utf8(layout.tidied(input)) { valid_copy.copy_is_valid(input) }
 }

@@ -34,6 +34,8 @@ pub proof fn copy_reads_back(input: [u8]) {
 
   spec stanzas = format.read(input)
   spec tidied = tidied_stanzas(stanzas)
+  claim format.read_lines(layout.tidied(input)) == layout.file_lines(tidied)
+  claim format.is_readable(layout.tidied(input)) == is_utf8(layout.tidied(input))
   claim format.read(layout.tidied(input)) == tidied
   claim every i, stanza in stanzas {
     every j, field in stanza.fields { reads_back(tidied[i].fields[j], field) }

@@ -1,0 +1,131 @@
+// The copy of a valid file is valid too.
+import ../format { Field, Line, Stanza, last_owner, stanzas_so_far }
+import ../grammar { has_a_field, has_no_forbidden_line }
+import ../layout { comment_lines, field_lines, file_lines, stanza_lines }
+import ./reading_files
+import ./reading_stanzas { are_writable_extras }
+
+spec fn is_allowed(field: Field) -> Bool {
+  are_extras(field.rest) and (format.may_continue(field.name) or not field.is_continued())
+}
+
+spec fn are_extras(lines: [Line]) -> Bool {
+  every line in lines { line is :comment(_) | :continuation(_) }
+}
+
+spec fn has_allowed_fields(stanza: Stanza) -> Bool {
+  every field in stanza.fields { is_allowed(field) }
+}
+
+proof fn one_more_line(lines: [Line], line: Line) {
+  claim has_no_forbidden_line(lines + [line])
+    == (has_no_forbidden_line(lines) and not format.is_forbidden(lines + [line], lines.size))
+
+  prove every index in 0..lines.size {
+    format.is_forbidden(lines + [line], index) == format.is_forbidden(lines, index)
+  }
+}
+
+proof fn read_fields_are_allowed(lines: [Line]) {
+  require has_no_forbidden_line(lines), every line in lines { line is not :unreadable }
+
+  spec so_far = stanzas_so_far(lines)
+  claim has_allowed_fields(so_far.current)
+    and every stanza in so_far.finished { has_allowed_fields(stanza) }
+  claim if so_far.current.fields.last() is some(field) {
+    last_owner(lines) == :field(field.name, field.value)
+  }
+
+  if lines.last() is some(last) {
+    one_more_line(lines[..lines.size - 1], last)
+    read_fields_are_allowed(lines[..lines.size - 1])
+  }
+}
+
+proof fn written_field_is_allowed(above: [Line], field: Field) {
+  require has_no_forbidden_line(above), is_allowed(field)
+  decreases field.rest.size
+  claim has_no_forbidden_line(above + field_lines(field))
+  claim last_owner(above + field_lines(field)) == :field(field.name, field.value)
+
+  if field.rest.last() is some(last) {
+    earlier = Field { ..field, rest: field.rest[..field.rest.size - 1] }
+    written_field_is_allowed(above, earlier)
+    one_more_line(above + field_lines(earlier), last)
+  } else {
+    one_more_line(above, :field(field.name, field.value))
+  }
+}
+
+proof fn more_lines(above: [Line], lines: [Line]) {
+  require has_no_forbidden_line(above), every line in lines { line is not :continuation(_) }
+  claim has_no_forbidden_line(above + lines)
+
+  prove every index in 0..above.size {
+    format.is_forbidden(above + lines, index) == format.is_forbidden(above, index)
+  }
+}
+
+proof fn written_stanza_is_allowed(above: [Line], stanza: Stanza) {
+  require has_no_forbidden_line(above), has_allowed_fields(stanza)
+  decreases stanza.fields.size
+  claim has_no_forbidden_line(above + stanza_lines(stanza))
+
+  if stanza.fields.last() is some(last) {
+    earlier = Stanza { ..stanza, fields: stanza.fields[..stanza.fields.size - 1] }
+    written_stanza_is_allowed(above, earlier)
+    written_field_is_allowed(above + stanza_lines(earlier), last)
+    prove stanza_lines(stanza) == stanza_lines(earlier) + field_lines(last)
+  } else {
+    more_lines(above, comment_lines(stanza.comments))
+  }
+}
+
+proof fn written_file_is_allowed(stanzas: [Stanza]) {
+  require every stanza in stanzas { has_allowed_fields(stanza) }
+  claim has_no_forbidden_line(file_lines(stanzas))
+
+  if stanzas.size == 1 { written_stanza_is_allowed([], stanzas[0]) }
+  if stanzas.size > 1 {
+    earlier = stanzas[..stanzas.size - 1]
+    written_file_is_allowed(earlier)
+    more_lines(file_lines(earlier), [Line.blank])
+    written_stanza_is_allowed(file_lines(earlier) + [Line.blank], stanzas[stanzas.size - 1])
+  }
+}
+
+proof fn fields_come_from_lines(lines: [Line]) {
+  spec so_far = stanzas_so_far(lines)
+  claim has_a_field(lines)
+    == (so_far.current.fields.size > 0 or any stanza in so_far.finished { stanza.fields.size > 0 })
+
+  if lines.size > 0 { fields_come_from_lines(lines[..lines.size - 1]) }
+}
+
+proof fn tidied_stanza_is_valid(tidied: Stanza, stanza: Stanza, is_source: Bool) {
+  require tidied == layout.tidied_stanza(stanza, is_source)
+  require every j, field in stanza.fields { reading_files.reads_back(tidied.fields[j], field) }
+  require grammar.is_valid_stanza(stanza), has_allowed_fields(stanza)
+  claim grammar.is_valid_stanza(tidied) and has_allowed_fields(tidied)
+}
+
+pub proof fn copy_is_valid(input: [u8]) {
+  require grammar.is_valid(input), is_utf8(layout.tidied(input))
+  claim grammar.is_valid(layout.tidied(input))
+
+  stanzas = format.read(input)
+  tidied = layout.tidied_stanzas(stanzas)
+  reading_files.copy_reads_back(input)
+  read_fields_are_allowed(format.read_lines(input))
+  prove every i, stanza in tidied {
+    grammar.is_valid_stanza(stanza) and has_allowed_fields(stanza)
+  } by {
+    tidied_stanza_is_valid(stanza, stanzas[i], layout.is_source_control(stanzas))
+  }
+
+  written_file_is_allowed(tidied)
+  fields_come_from_lines(format.read_lines(input))
+  fields_come_from_lines(file_lines(tidied))
+  prove any stanza in stanzas { stanza.fields.size > 0 }
+  prove any stanza in tidied { stanza.fields.size > 0 }
+}
