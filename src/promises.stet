@@ -4,6 +4,7 @@ import ./format { Field, Stanza }
 import ./grammar
 import ./layout
 import ./proofs/reading_files
+import ./proofs/second_run
 import ./proofs/valid_copy
 
 // Only a dependency list may change, and only in its spacing and the order of its groups. A group
@@ -54,4 +55,12 @@ pub proof fn copy_is_accepted(input: [u8]) {
   claim if control.tidy(input) returns output { control.tidy(output) succeeds }
 
   if grammar.is_valid(input) and is_utf8(layout.tidied(input)) { valid_copy.copy_is_valid(input) }
+}
+
+// Formatting the output again changes nothing.
+pub proof fn second_run_changes_nothing(input: [u8]) {
+  claim if control.tidy(input) returns output { control.tidy(output) == output }
+
+  copy_is_accepted(input)
+  if format.is_readable(input) { second_run.copy_stays(input) }
 }
