@@ -21,12 +21,22 @@ pub fn tidy(input: [u8]) -> Text {
     }
   }
 
+  // So is each line that isn't a field, a comment, a continuation or a blank.
+  claim every index, line in source_lines {
+    if line is :unreadable {
+      fails Rejected { problems } and any problem in problems { problem.line == index + 1 }
+    }
+  }
+
   // Just the valid files are accepted, and any other has at least one mistake to show.
   claim succeeds == grammar.is_valid(input)
-  claim if fails Rejected { problems } { problems.size > 0 }
+  claim if fails Rejected { problems } {
+    problems.size > 0 and problems.is_sorted_by(problem => problem.line)
+  }
 
   // promises.stet proves what follows from this.
   claim if succeeds { result == layout.tidied(input) }
+  claim terminates
 
   text = input.utf8_lossy()
   all_lines = lines.split(text)

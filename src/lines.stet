@@ -80,6 +80,11 @@ pub fn check_encoding(input: [u8]) -> List<Problem> {
 
 pub fn check_syntax(lines: [Line]) -> List<Problem> {
   claim result.is_empty() == every line in lines { line is not :unreadable(_) }
+  claim every index, line in lines {
+    if line is :unreadable(_) {
+      any problem in result { problem.line == index + 1 }
+    }
+  }
 
   var problems = List<Problem>()
   for index, line in lines {

@@ -18,6 +18,7 @@ data Options {
 Options is cli.Cli { file as "FILE" }
 
 fn read_input(file: cli.FileOrDash?) -> List<u8> {
+  claim before io.reader_or_stdin(path) { path == file?.path() }
   claim if succeeds {
     any io.Reader.read_all(_, _) returned contents { result == contents }
   }
@@ -74,6 +75,10 @@ fn main() -> u8 {
   claim before io.with_stdout(_) { control.tidy returned _ }
   claim before report_problems(_, _) { not (control.tidy returned _) }
   claim never uses Stdout except [io.with_stdout, cli.read, cli.report]
+
+  // Unless the command line is wrong or asks for help, the input that it names is read.
+  claim after cli.read<Options>(_) returned options { read_input(options.file) called }
+  claim cli.read called and if read_input failed _ { result == 2 }
 
   // What was read gets one response, which is all that's printed, and gives the exit code.
   claim after read_input(_) returned input { respond(_, input) returned result }

@@ -20,3 +20,19 @@ test "a malformed variable is refused" {
   word = each(`${}`, `${misc:Depends`, `$misc`, `{misc}`, `${a_b}`, `${-a}`, `${a}}`, `${a${b}}`)
   expect not is_package(word) and not is_version(word)
 }
+
+test "each kind of word may hold just its own punctuation" {
+  for code in 0..128 {
+    c = Char(u8(code))
+    is_plain = c is 'a'..='z' | 'A'..='Z' | '0'..='9'
+    expect is_package("{c}") == is_plain
+    expect is_package("a{c}b") == (is_plain or c is '+' | '-' | '.' | ':')
+    expect is_package("a:b{c}") == (is_plain or c == '-')
+    expect is_version("{c}") == (c is '0'..='9')
+    expect is_version("1{c}2") == (is_plain or c is '+' | '-' | '.' | '~' | ':')
+    expect is_version("1:2-3{c}") == (is_plain or c is '+' | '.' | '~')
+    expect is_architecture("a{c}") == (is_plain or c == '-')
+    expect is_profile("a{c}") == (is_plain or c is '+' | '-' | '.' | '_')
+    expect is_package("$\{a{c}b}") == (is_plain or c is '-' | ':')
+  }
+}
