@@ -115,7 +115,6 @@ fn add_stanza(edit output: Text, stanza: Stanza, is_source: Bool, edit found: Li
   }
 
   for index, field in stanza.fields {
-    invariant (old found).is_prefix_of(found)
     invariant if stanza.is_in_line_order() {
       (found.size == old found.size)
         == (not stanza.meaning().has_repeated_field()

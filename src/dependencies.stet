@@ -116,14 +116,11 @@ pub fn parse(field: Field, kind: ListKind, edit found: List<Problem>) -> Depende
 
   var groups = List<Group>()
   for index, entry in splitter.finished {
-    invariant (old found).is_prefix_of(found)
     invariant (found.size == old found.size)
       == grammar.are_valid_groups(splitter.meaning().finished[..index], kind)
     invariant if found.size == old found.size {
       groups.map(group => group.meaning()) == splitter.meaning().finished[..index]
     }
-
-    invariant every group in groups { group.is_well_formed() }
 
     alternatives = relations.parse_alternatives(entry.tokens, kind) catch problem {
       found.push(problem)
@@ -163,8 +160,6 @@ pub fn DependencyList.sort(edit self) {
   spec unsorted = @groups
   @groups.sort_by(group => group.sort_key())
   proof if every group in unsorted { group.is_well_formed() } {
-    prove @groups.sorted(comes_before)
-    prove keeps_ties(@groups, unsorted, comes_before)
     stable_sort_follows_layout(@groups, unsorted)
   }
 }

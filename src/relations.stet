@@ -109,7 +109,6 @@ pub fn parse_alternatives(entry: [Token], kind: ListKind) -> List<Relation> {
   var parser = Parser { kind, rest: entry, line: entry[0].line }
   var alternatives: List<Relation> = [parser.relation()]
   while parser.eat("|") {
-    invariant parser.kind == kind
     invariant grammar.is_valid_group(spellings(entry), kind)
       == grammar.are_more_alternatives(parser.unread(), kind)
     invariant alternatives.size > 0 and spelling(alternatives) + parser.unread() == spellings(entry)
@@ -233,7 +232,6 @@ fn Parser.architectures(edit self) -> List<Str> {
     invariant grammar.after_words(@unread(), :architecture, "]")
       == grammar.after_words(old @unread(), :architecture, "]")
     invariant old @unread() == names.map(name => name.bytes) + @unread()
-    invariant names.size > 0 and are_words(names)
 
     names.push(@word("an architecture or ']'", words.is_architecture))
   }
@@ -257,7 +255,6 @@ fn Parser.profiles(edit self) -> List<Str> {
     invariant grammar.after_words(@unread(), :profile, ">")
       == grammar.after_words(old @unread(), :profile, ">")
     invariant old @unread() == names.map(name => name.bytes) + @unread()
-    invariant names.size > 0 and are_words(names)
 
     names.push(@word("a build profile or '>'", words.is_profile))
   }

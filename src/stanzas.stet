@@ -125,14 +125,6 @@ pub fn Stanza.check_duplicates(self) -> List<Problem> {
       }
     }
 
-    invariant if @is_in_line_order() {
-      problems.is_empty() == every j in 0..index {
-        every i in 0..j {
-          @fields[i].name.lower_ascii() != @fields[j].name.lower_ascii()
-        }
-      }
-    }
-
     earliest = first_lines.get_or_insert(field.name.lower_ascii(), field.line)
     if earliest != field.line {
       problems.push(Problem { line: field.line, reason: :duplicate_field(field.name, earliest) })

@@ -27,8 +27,6 @@ fn fill_variables(word: Str) -> Text {
 
   var filled = "", rest = word
   while rest.cut_text("$\{") is (before, some(opened)) {
-    invariant layout.is_word(filled + rest) == layout.is_word(word)
-
     (name, some(after)) = opened.cut('}') else break
     if not is_name(name, variable_bytes) { break }
     filled.add("{before}0")

@@ -9,7 +9,6 @@ proof fn encoding_by_lines(text: [u8]) {
       and (end == text.size or format.is_well_encoded(text[end + 1..])))
 
   if end < text.size {
-    prove text == text[..end] + "\n" + text[end + 1..]
     prove is_utf8(text) == (is_utf8(text[..end]) and is_utf8(text[end + 1..]))
   }
 }

@@ -43,7 +43,6 @@ pub proof fn copy_reads_back(input: [u8]) {
 
   reading_lines.lines_are_writable(input)
   reading_stanzas.stanzas_are_writable(format.read_lines(input))
-  prove every stanza in stanzas { is_writable_stanza(stanza) }
   prove every i, stanza in stanzas {
     every j, field in stanza.fields { reads_back(tidied[i].fields[j], field) }
   } by {

@@ -34,32 +34,18 @@ proof fn lines_have_no_breaks(text: [u8]) {
   if end < text.size { lines_have_no_breaks(text[end + 1..]) }
 }
 
-proof fn line_is_writable(text: [u8]) {
-  require has_no_line_break(text)
-  claim format.read_line(text) is :unreadable or is_writable(format.read_line(text))
-}
-
 pub proof fn lines_are_writable(text: [u8]) {
   require format.is_well_encoded(text)
   claim every line in format.read_lines(text) { line is :unreadable or is_writable(line) }
 
   body = format.without_byte_order_mark(text)
   lines_have_no_breaks(body)
-  prove every line in body.line_list() {
-    format.read_line(line) is :unreadable or is_writable(format.read_line(line))
-  } by {
-    line_is_writable(line)
-  }
 }
 
 proof fn line_reads_back(line: Line) {
   require is_writable(line)
   claim format.read_line(line_text(line)) == line
   claim has_no_line_break(line_text(line)) and (line_text(line) + "\n")[0] < 128
-
-  if line is :field(name, value) {
-    cut_join(name, ':', if value.size == 0 { "" } else { " " + value })
-  }
 }
 
 proof fn cut_into_lines(lines: [Line]) {
@@ -75,6 +61,8 @@ proof fn cut_into_lines(lines: [Line]) {
     prove lines == [lines[0]] + lines[1..]
     prove written(lines) == first + "\n" + written(lines[1..])
     prove written(lines).find_or_end('\n') == first.size
+
+    // So the first line is cut off whole, and the others are left.
     prove written(lines).line_list() == [first] + written(lines[1..]).line_list()
   }
 }

@@ -91,11 +91,8 @@ proof fn one_line_reads_back(groups: [Group]) {
       one_line_reads_back(earlier)
       ending = ", " + spaced(last.tokens)
       prove text == on_one_line(earlier) + ending
-      tokens_in_two(", ", spaced(last.tokens))
-      prove read_tokens(", ") == [",".bytes]
       tokens_in_two(on_one_line(earlier), ending)
       before = read_tokens(on_one_line(earlier)) + [",".bytes]
-      prove read_tokens(text) == before + last.tokens
       group_reads_back(ListSoFar {}, before, last.tokens)
     }
   }

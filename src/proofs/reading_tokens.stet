@@ -25,7 +25,6 @@ pub proof fn tokens_are_whole(text: [u8]) {
   if text.size > 0 {
     tokens_are_whole(text[1..])
     tokens_are_whole(text[token_size(text)..])
-    prove spaces.has(text[0]) or is_token(text[..token_size(text)])
   }
 }
 
@@ -55,7 +54,6 @@ pub proof fn spaced_tokens_read_back(tokens: [[u8]]) {
     earlier = tokens[..tokens.size - 1]
     between = gap(earlier[earlier.size - 1], last)
     spaced_tokens_read_back(earlier)
-    prove read_tokens(between + last) == [last]
     tokens_in_two(spaced(earlier), between + last)
   }
 }

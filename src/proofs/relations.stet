@@ -24,16 +24,12 @@ proof fn spaced_brackets(before: [[u8]], open: [u8], names: [Str], close: [u8]) 
   inside = names.map(name => name.bytes)
   spaced_words(names)
   spaced_in_two(before + [open], inside)
-  prove layout.spaced(before + [open]) == layout.spaced(before) + " " + open
-  prove before + bracketed(open, names, close) == before + [open] + inside + [close]
 }
 
 proof fn spaced_limit(package: [u8], limit: VersionLimit) {
   require layout.is_word(package), layout.is_word(limit.version)
   claim layout.spaced([package] + limit.spelling())
     == package + " (" + limit.operator.symbol + " " + limit.version + ")"
-
-  unfold layout.spaced([package] + limit.spelling()) 5
 }
 
 proof fn ends_of_relation(relation: Relation) {
@@ -56,8 +52,6 @@ pub proof fn spaced_alternatives(alternatives: [Relation], parts: [Text]) {
     last = alternatives[alternatives.size - 1]
     spaced_alternatives(earlier, parts[..parts.size - 1])
     ends_of_relation(earlier[earlier.size - 1])
-    ends_of_relation(last)
-    prove layout.spaced(spelling(earlier) + ["|".bytes]) == layout.spaced(spelling(earlier)) + " |"
     spaced_in_two(spelling(earlier) + ["|".bytes], last.spelling())
   }
 }

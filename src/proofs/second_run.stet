@@ -45,8 +45,6 @@ proof fn kind_of_file_stays(stanzas: [Stanza]) {
   claim is_source_control(tidied_stanzas(stanzas)) == is_source_control(stanzas)
 
   once = tidied_stanzas(stanzas)
-  prove once.find_where(stanza => stanza.fields.size > 0)
-    == stanzas.find_where(stanza => stanza.fields.size > 0)
   if stanzas.find_where(stanza => stanza.fields.size > 0) is some(i) {
     prove every j, field in stanzas[i].fields { once[i].fields[j].name == field.name }
   }

@@ -17,15 +17,6 @@ spec fn has_allowed_fields(stanza: Stanza) -> Bool {
   every field in stanza.fields { is_allowed(field) }
 }
 
-proof fn one_more_line(lines: [Line], line: Line) {
-  claim has_no_forbidden_line(lines + [line])
-    == (has_no_forbidden_line(lines) and not format.is_forbidden(lines + [line], lines.size))
-
-  prove every index in 0..lines.size {
-    format.is_forbidden(lines + [line], index) == format.is_forbidden(lines, index)
-  }
-}
-
 proof fn read_fields_are_allowed(lines: [Line]) {
   require has_no_forbidden_line(lines), every line in lines { line is not :unreadable }
 
@@ -36,10 +27,7 @@ proof fn read_fields_are_allowed(lines: [Line]) {
     last_owner(lines) == :field(field.name, field.value)
   }
 
-  if lines.last() is some(last) {
-    one_more_line(lines[..lines.size - 1], last)
-    read_fields_are_allowed(lines[..lines.size - 1])
-  }
+  if lines.size > 0 { read_fields_are_allowed(lines[..lines.size - 1]) }
 }
 
 proof fn written_field_is_allowed(above: [Line], field: Field) {
@@ -48,21 +36,9 @@ proof fn written_field_is_allowed(above: [Line], field: Field) {
   claim has_no_forbidden_line(above + field_lines(field))
   claim last_owner(above + field_lines(field)) == :field(field.name, field.value)
 
-  if field.rest.last() is some(last) {
+  if field.rest.size > 0 {
     earlier = Field { ..field, rest: field.rest[..field.rest.size - 1] }
     written_field_is_allowed(above, earlier)
-    one_more_line(above + field_lines(earlier), last)
-  } else {
-    one_more_line(above, :field(field.name, field.value))
-  }
-}
-
-proof fn more_lines(above: [Line], lines: [Line]) {
-  require has_no_forbidden_line(above), every line in lines { line is not :continuation(_) }
-  claim has_no_forbidden_line(above + lines)
-
-  prove every index in 0..above.size {
-    format.is_forbidden(above + lines, index) == format.is_forbidden(above, index)
   }
 }
 
@@ -75,9 +51,6 @@ proof fn written_stanza_is_allowed(above: [Line], stanza: Stanza) {
     earlier = Stanza { ..stanza, fields: stanza.fields[..stanza.fields.size - 1] }
     written_stanza_is_allowed(above, earlier)
     written_field_is_allowed(above + stanza_lines(earlier), last)
-    prove stanza_lines(stanza) == stanza_lines(earlier) + field_lines(last)
-  } else {
-    more_lines(above, comment_lines(stanza.comments))
   }
 }
 
@@ -89,7 +62,8 @@ proof fn written_file_is_allowed(stanzas: [Stanza]) {
   if stanzas.size > 1 {
     earlier = stanzas[..stanzas.size - 1]
     written_file_is_allowed(earlier)
-    more_lines(file_lines(earlier), [Line.blank])
+
+    // The last stanza comes after those and a blank line.
     written_stanza_is_allowed(file_lines(earlier) + [Line.blank], stanzas[stanzas.size - 1])
   }
 }
@@ -127,5 +101,4 @@ pub proof fn copy_is_valid(input: [u8]) {
   fields_come_from_lines(format.read_lines(input))
   fields_come_from_lines(file_lines(tidied))
   prove any stanza in stanzas { stanza.fields.size > 0 }
-  prove any stanza in tidied { stanza.fields.size > 0 }
 }
