@@ -6,7 +6,8 @@
   it's never reported. The tidier won't be the first to fold a list outside a debian/control.
 - **May a field that we don't know be continued?** Policy 5.1 makes one line the default, so that's
   reported. The exception is a user-defined field (`X-`, `XS-`, `XBC-` and so on), whose definition
-  we can't see. Its lines are kept as they are.
+  we can't see. Its lines are kept as they are. So a .buildinfo is refused if it has a
+  Build-Tainted-By, which dpkg folds and we don't know.
 
 ## Rules that must always hold
 1. A continuation line where none is allowed is always reported, with its line number.
@@ -19,6 +20,7 @@
 ## Other rules that a user would notice
 - A line of only spaces and tabs separates stanzas, as an empty one does.
 - CR LF becomes LF, and a byte order mark is dropped. Any other carriage return is reported.
+- A continuation of a line that can't be read isn't reported, since its field isn't known.
 - A file with no fields is reported, at line 1.
 - A space between a field's name and its colon is reported.
 - Field names are matched whatever their capitals, and keep their spelling.

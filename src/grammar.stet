@@ -1,13 +1,14 @@
 // Which files are valid, written for the claims. Like format.stet, it isn't built.
 import ./fields { ListKind }
-import ./words
 import ./format { Field, Stanza }
+import ./words
 
 // ## Words
 
 pub spec type Word = package | version | architecture | profile
 
-// This asks the code, so which words are valid is only tested. No text is too large for that.
+// This asks the code, so which words are valid is only tested. The limit is that of any text in
+// code, so no real token reaches it.
 pub spec fn is_valid_word(token: [u8], kind: Word) -> Bool {
   if token.size > 1 << 48 { return false }
   word = token.utf8() else return false
