@@ -54,32 +54,33 @@ versions, `[architectures]` and `<profiles>`.
 ## What's proved, and what's tested
 Proved, for every input that fits in memory (it holds the whole file):
 - **A forbidden continuation line is always reported.** The file is refused, and the line is named,
-  if it follows a one-line field or no field. Which fields those are is proved against a second list.
-  After a line that can't be read, that line is named, and its continuation lines aren't.
+  if it follows a one-line field or no field. Which fields those are is proved against a second
+  list. Below a line that can't be read, only that line is sure to be named.
 - **Tidying never changes meaning.** The copy has the same stanzas and fields in the same order. A
   dependency list has the same groups, each with its comments and with its alternatives in their
-  order. Every other field has the same value, and the same lines below it byte for byte, so a
-  description keeps its lines and indentation. No comment is lost.
+  order. Every other field has the same value, but for the spaces around it, and the same lines
+  below it byte for byte, so a description keeps its lines and indentation. No comment is lost.
 - **Formatting the copy again changes nothing,** and a copy is never refused.
 - Every list in the copy is sorted, and is spaced and folded as described above.
-- A file is accepted just when it passes the checks above. Which words count as a package name, a
-  version, an architecture or a profile is only tested, since the claims ask the code.
-- An accepted file's whole copy is printed, and nothing else, unless writing fails, which exits with
-  2. A refused file gets no copy, exits with 1, and has a line printed for each mistake that was
-  found, in the order of their lines. There's always at least one.
+- A file is accepted just when it has a field and passes the checks above. Which words count as a
+  package name, a version, an architecture or a profile is only tested, since the claims ask the
+  code.
+- An accepted file's whole copy goes to standard output, and nothing else does, unless writing
+  fails, which exits with 2. A refused file gets no copy, exits with 1, and has a line printed for
+  each mistake that was found, in the order of their lines. There's always at least one.
 - No file is changed, no input makes it panic, and tidying always ends.
 
 The proofs stop at these, which are only tested:
-- That *all* of a refused file's other mistakes are found, and on the right lines: bad bytes, repeated
-  fields and broken dependencies. Also the words of every message.
-- That the claims read the format as Debian does. They go by `src/format.stet` for what a file means,
-  `src/grammar.stet` for which are valid, and `src/layout.stet` for what a copy looks like.
+- That *all* of a refused file's other mistakes are found, and on the right lines: bad bytes,
+  repeated fields and broken dependencies. Also the words of every message.
+- That the claims read the format as Debian does. They go by `src/format.stet` for what a file
+  means, `src/grammar.stet` for which are valid, and `src/layout.stet` for what a copy looks like.
 - Parsing the command line, and the time and memory that a large file takes.
 
 The tests use examples, a model on generated files of every kind, and damaged files, whose meaning a
 separate reader compares before and after. One script checks that dpkg's own parser reads the same
 meaning before and after, and another runs large files. No rule is left to a check at run time.
 
-To read the claims, start with `tidy` in `src/control.stet`, `src/promises.stet` and `src/main.stet`.
-The lemmas are in `src/proofs/`. A change to a rule or to the layout has to be made both in the code
-and in whichever of the three files above describes it.
+To read the claims, start with `tidy` in `src/control.stet`, `src/promises.stet` and
+`src/main.stet`. The lemmas are in `src/proofs/`. A change to a rule or to the layout has to be made
+both in the code and in whichever of the three files above describes it.
