@@ -197,6 +197,19 @@ test "in any other file, a wide list is folded only if it was before" {
   expect tidied("{above}Depends: {long},\n a") == "{above}Depends:\n a,\n {long}\n"
 }
 
+// dpkg-deb refuses a list that starts on the line below its name.
+test "a binary package's list starts beside its name, however wide it is" {
+  long = "z".repeat(80)
+  expect tidied("Package: p\nDepends: {long},\n a\n") == "Package: p\nDepends: a, {long}\n"
+}
+
+test "a list that dpkg copies into a built file is left as it's written" {
+  name = each("XB-Depends", "xs-build-depends", "XBC-Breaks")
+  list = each("{"z".repeat(80)},a", "z,\n# why\n a")
+  text = "Source: s\n\nPackage: p\n{name}: {list}\n"
+  expect tidied(text) == text
+}
+
 test "a comment moves with the dependency below it" {
   expect tidied(each("Depends: z,\n# why\n y,\n x\n", "Depends: z\n# why\n , y\n , x\n"))
     == "Depends:\n x,\n# why\n y,\n z\n"
