@@ -50,6 +50,28 @@ pub proof fn lists_are_sorted(input: [u8]) {
   if format.is_readable(input) { reading_files.copy_reads_back(input) }
 }
 
+// dpkg-deb can refuse a folded list, so tidying folds none that it would get to read. It reads
+// every list but a debian/control's own, which dpkg rewrites first, and it allows no comment in
+// one.
+pub proof fn packaged_lists_are_not_folded(input: [u8]) {
+  spec stanzas = format.read(input)
+  claim if control.tidy(input) returns output {
+    every i, stanza in format.read(output) {
+      every j, field in stanza.fields {
+        if field.is_continued() and field != stanzas[i].fields[j] {
+          if layout.is_source_control(stanzas) {
+            not format.lower_case(field.name).starts_with("x")
+          } else {
+            any group in format.read_list(field).groups { group.comments.size > 0 }
+          }
+        }
+      }
+    }
+  }
+
+  if format.is_readable(input) { reading_files.copy_reads_back(input) }
+}
+
 // A copy is always accepted.
 pub proof fn copy_is_accepted(input: [u8]) {
   claim if control.tidy(input) returns output { control.tidy(output) succeeds }

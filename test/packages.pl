@@ -1,0 +1,80 @@
+#!/usr/bin/env perl
+# Builds small packages with dpkg's own tools, whose parsers are stricter than the Perl one that
+# dpkg.pl asks. It starts in an empty folder.
+use strict;
+use warnings;
+use File::Path qw(make_path);
+
+if (system('{ dpkg-deb --version && dpkg-gencontrol --version; } > /dev/null 2>&1') != 0) {
+    open my $skip, '>', $ENV{SKIP_FILE} or die "dpkg-dev isn't installed\n";
+    print $skip "dpkg-dev isn't installed\n";
+    exit 0;
+}
+
+sub save {
+    my ($path, $text) = @_;
+    open my $file, '>', $path or die "$path: $!\n";
+    print $file $text;
+    close $file or die "$path: $!\n";
+}
+
+# Returns what a command prints, and dies if it fails.
+sub run {
+    my ($command) = @_;
+    my $output = `$command 2> errors`;
+    $? == 0 or die "$command failed:\n", `cat errors`;
+    return $output;
+}
+
+umask 022;
+make_path('foo/debian/tmp/DEBIAN');
+chdir 'foo' or die "foo: $!\n";
+
+my $maintainer = 'Ann Example <ann@example.org>';
+my $signature = " -- $maintainer  Mon, 01 Jan 2024 00:00:00 +0000\n";
+save('debian/changelog', "foo (1.0) unstable; urgency=low\n\n  * First.\n\n$signature");
+
+my $source = "Source: foo\nSection: misc\nPriority: optional\nMaintainer: $maintainer\n\n";
+my $package = "Package: foo\nArchitecture: all\nDescription: short\n long\n";
+my $binary = "${package}Version: 1.0\nMaintainer: $maintainer\n";
+my $binary_path = 'debian/tmp/DEBIAN/control';
+
+my @list_names =
+    qw(Pre-Depends Depends Recommends Suggests Enhances Breaks Conflicts Replaces Provides);
+
+# Every kind of list, each with packages of its own so that dpkg finds none redundant.
+sub lists {
+    my ($prefix, $count, $separator) = @_;
+    my $text = '';
+    for my $name (@list_names) {
+        my @groups = map { lc "$name$_ (= 1)" } reverse 1 .. $count;
+        $text .= "$prefix$name: " . join($separator, @groups) . "\n";
+    }
+    return $text;
+}
+
+# Builds a package from a control file, and returns the groups in its lists.
+sub built_from {
+    my ($path, $text) = @_;
+    save($path, $text);
+    run('dpkg-gencontrol') if $path eq 'debian/control';
+    run('dpkg-deb --build -Znone debian/tmp ..');
+    return join ',', sort split /: |, |\n/, run("dpkg-deb --field ../foo_1.0_all.deb @list_names");
+}
+
+sub check_same_package {
+    my ($path, $text) = @_;
+    my $before = built_from($path, $text);
+    my $tidied = run("\"\$PROGRAM\" $path");
+    my $after = eval { built_from($path, $tidied) } // die "$@for the copy of:\n$text";
+    $before eq $after or die "another package is built from the copy of:\n$text";
+}
+
+# A copy builds the same package as its file, whatever its lists' widths and line breaks.
+for my $count (2, 9) {
+    check_same_package($binary_path, $binary . lists('', $count, $_)) for ',', ",\n ", "\n , ";
+    for my $separator (',', ",\n ", ",\n# why\n ") {
+        check_same_package('debian/control', $source . $package . lists($_, $count, $separator))
+            for '', 'XB-';
+    }
+}
