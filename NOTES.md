@@ -2,8 +2,8 @@
 
 ## Open questions
 - **May a dependency list be folded in any kind of control file?** Policy 7.1 allows it only in a
-  source package's debian/control, but SPEC.md lets the field decide, and dpkg reads it anywhere. So
-  it's never reported. The tidier won't be the first to fold a list outside a debian/control.
+  source package's debian/control, but SPEC.md lets the field decide, and dpkg reads most foldings
+  anywhere. So it's never reported, and outside a debian/control the copy has it on one line.
 - **May a field that we don't know be continued?** Policy 5.1 makes one line the default, so that's
   reported. The exception is a user-defined field (`X-`, `XS-`, `XBC-` and so on), whose definition
   we can't see. Its lines are kept as they are. So a .buildinfo is refused if it has a
@@ -16,6 +16,7 @@
 4. Every stanza and field stays, in its order, and no comment is lost.
 5. Formatting the output again changes nothing.
 6. I get a tidied copy or errors, never both, and my file is never touched.
+7. If my file builds a package, its copy builds the same one.
 
 ## Other rules that a user would notice
 - A line of only spaces and tabs separates stanzas, as an empty one does.
@@ -24,7 +25,7 @@
 - A file with no fields is reported, at line 1.
 - A space between a field's name and its colon is reported.
 - Field names are matched whatever their capitals, and keep their spelling.
-- `XS-`, `XB-` or `XC-` before a known field's name gives it that field's rules. A plain `X-` doesn't.
+- `XS-`, `XB-` or `XC-` before a known field's name gets that field's checks. A plain `X-` doesn't.
 - A file counts as a debian/control if its first stanza has a Source, and no Package or Format.
 - In a dependency, a package name may have capitals or be one character long, as dpkg allows.
 - A version has to start with a digit or a variable.

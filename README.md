@@ -23,8 +23,10 @@ would empty the file before it's read.
 - Dependency lists are sorted by their bytes, with `${variables}` last. A group of alternatives is
   sorted as a whole and keeps its order. Spacing is evened out, and spare commas are dropped.
 - A list goes on one line if that fits in 79 columns, and otherwise gets a line for each group.
-  Outside a debian/control, a list that was on one line stays on one, as Policy asks.
+  Outside a debian/control it goes on one line however wide it is, as Policy asks.
 - A comment in a list moves with the group below it, and that list gets a line for each group.
+- A list such as `XB-Depends` is checked but not tidied, since dpkg copies its lines into a built
+  file.
 - One space follows a field's colon, and one empty line separates stanzas. Stanzas and fields keep
   their order, and the continuation lines of all other fields are copied exactly.
 
@@ -61,7 +63,8 @@ Proved, for every input that fits in memory (it holds the whole file):
   order. Every other field has the same value, but for the spaces around it, and the same lines
   below it byte for byte, so a description keeps its lines and indentation. No comment is lost.
 - **Formatting the copy again changes nothing,** and a copy is never refused.
-- Every list in the copy is sorted, and is spaced and folded as described above.
+- Every list that's tidied is sorted, and is spaced and folded as described above. Outside a
+  debian/control, only a comment in a list can leave it folded.
 - A file is accepted just when it has a field and passes the checks above. Which words count as a
   package name, a version, an architecture or a profile is only tested, since the claims ask the
   code.
@@ -78,8 +81,9 @@ The proofs stop at these, which are only tested:
 - Parsing the command line, and the time and memory that a large file takes.
 
 The tests use examples, a model on generated files of every kind, and damaged files, whose meaning a
-separate reader compares before and after. One script checks that dpkg's own parser reads the same
-meaning before and after, and another runs large files. No rule is left to a check at run time.
+separate reader compares before and after. Scripts check that dpkg's own parser reads the same
+meaning before and after, that dpkg-deb builds the same package, and that large files work. No rule
+is left to a check at run time.
 
 To read the claims, start with `tidy` in `src/control.stet`, `src/promises.stet` and
 `src/main.stet`. The lemmas are in `src/proofs/`. A change to a rule or to the layout has to be made

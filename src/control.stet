@@ -148,10 +148,18 @@ fn tidy_field(field: Field, is_source: Bool, edit found: List<Problem>) -> List<
     stanzas.spells(result, layout.field_lines(layout.tidied_field(field.meaning(), is_source)))
   }
 
-  :relationship(kind) = fields.kind_of(field.name) else return field.unchanged_lines()
-  var list = dependencies.parse(field, kind, edit found)
-  list.sort()
+  match fields.kind_of(field.name) {
+    :relationship(kind) => {
+      var list = dependencies.parse(field, kind, edit found)
+      list.sort()
 
-  // Policy 7.1 only lets a debian/control fold these lists, so elsewhere we don't start to.
-  list.lines(field.name, may_fold: is_source or field.is_continued())
+      // Policy 7.1 only lets a debian/control fold these lists, and dpkg-deb refuses our folding.
+      list.lines(field.name, may_fold: is_source)
+    }
+    :copied_list(kind) => {
+      _ = dependencies.parse(field, kind, edit found)
+      field.unchanged_lines()
+    }
+    :simple | :folded | :multiline | :user_defined => field.unchanged_lines()
+  }
 }

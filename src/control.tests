@@ -190,11 +190,11 @@ test "a list in a debian/control is folded when it's wider than 79 columns" {
     == "# c\n\nSource: s\n\nDepends:\n b | a,\n {long}z\n"
 }
 
-test "in any other file, a wide list is folded only if it was before" {
+test "in any other file, a wide list goes on one line" {
   long = "z".repeat(80)
   above = each("Package: p\n", "Package: p\nSource: s\n", "Format: 1.0\nSource: s\n", "")
   expect tidied("{above}Depends: {long}, a\n# c\n") == "{above}Depends: a, {long}\n# c\n"
-  expect tidied("{above}Depends: {long},\n a") == "{above}Depends:\n a,\n {long}\n"
+  expect tidied("{above}Depends: {long},\n a") == "{above}Depends: a, {long}\n"
 }
 
 // dpkg-deb refuses a list that starts on the line below its name.
@@ -208,6 +208,11 @@ test "a list that dpkg copies into a built file is left as it's written" {
   list = each("{"z".repeat(80)},a", "z,\n# why\n a")
   text = "Source: s\n\nPackage: p\n{name}: {list}\n"
   expect tidied(text) == text
+}
+
+test "a list that's left as it's written is still checked" {
+  expect problems_in("XB-Breaks: a,\n b | c\n")
+    == [Problem { line: 2, reason: :alternatives_not_allowed }]
 }
 
 test "a comment moves with the dependency below it" {

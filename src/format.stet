@@ -33,6 +33,11 @@ pub spec fn list_kind(name: [u8]) -> ListKind? {
   }
 }
 
+// A list such as XB-Depends is only checked, since dpkg copies its lines into a built file.
+pub spec fn is_tidied_list(name: [u8]) -> Bool {
+  list_kind(name) is not none and not is_user_defined(name)
+}
+
 spec fn is_known_one_line(name: [u8]) -> Bool {
   base_name(name) is "architecture" | "changed-by" | "closes" | "date" | "distribution"
     | "essential" | "format" | "homepage" | "installed-size" | "maintainer" | "multi-arch"

@@ -78,8 +78,8 @@ pub spec fn list_field(name: [u8], list: DependencyList, may_fold: Bool) -> Fiel
 // ## Files
 
 pub spec fn tidied_field(field: Field, is_source: Bool) -> Field {
-  if format.list_kind(field.name) is none { return field }
-  list_field(field.name, sorted(format.read_list(field)), is_source or field.is_continued())
+  if not format.is_tidied_list(field.name) { return field }
+  list_field(field.name, sorted(format.read_list(field)), may_fold: is_source)
 }
 
 pub spec fn tidied_stanza(stanza: Stanza, is_source: Bool) -> Stanza {

@@ -70,9 +70,19 @@ fn ListField.untidy(self) -> Text {
   text + if @has_comment_below { "\n# below\n" } else { "\n" }
 }
 
+// Only the spaces around the first line's value change.
+fn ListField.as_written(self) -> Text {
+  untidy = @untidy()
+  (first, rest) = untidy.cut('\n')
+  value = first.trim_prefix("{@name.text}:").trim()
+  "{"{@name.text}: {value}".trim()}\n{rest else ""}"
+}
+
 data Row { is_variable: Bool, text: Text, comments: Text }
 
 fn ListField.tidy(self, is_source: Bool) -> Text {
+  if @name == :copied { return @as_written() }
+
   var rows = List<Row>()
   for index, entry in @entries {
     choices = @choices(entry)
@@ -87,8 +97,7 @@ fn ListField.tidy(self, is_source: Bool) -> Text {
 
   rows.sort_by(row => (row.is_variable, row.text[..]))
   one_line = "{@name.text}: {rows.map(row => row.text).join(", ")}"
-  was_folded = @untidy().contains("\n ")
-  is_too_wide = one_line.size >= 80 and (is_source or was_folded)
+  is_too_wide = one_line.size >= 80 and is_source
   list = if is_too_wide or rows.any(row => row.comments != "") {
     "{@name.text}:\n{rows.map(row => "{row.comments} {row.text}").join(",\n")}"
   } else {

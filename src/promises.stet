@@ -10,7 +10,7 @@ import ./proofs/valid_copy
 // Only a dependency list may change, and only in its spacing and the order of its groups. A group
 // keeps its comments, and its tokens in their order, so its alternatives keep theirs.
 spec fn is_same_field(a: Field, b: Field) -> Bool {
-  if format.list_kind(a.name) is none { return a == b }
+  if not format.is_tidied_list(a.name) { return a == b }
 
   a.name == b.name
     and is_permutation(format.read_list(a).groups, format.read_list(b).groups)
@@ -36,12 +36,12 @@ pub proof fn meaning_is_kept(input: [u8]) {
   if format.is_readable(input) { reading_files.copy_reads_back(input) }
 }
 
-// Every dependency list in a copy is in order.
+// Every dependency list in a copy is in order, unless it's one that's only checked.
 pub proof fn lists_are_sorted(input: [u8]) {
   claim if control.tidy(input) returns output {
     every stanza in format.read(output) {
       every field in stanza.fields {
-        format.list_kind(field.name) is none
+        not format.is_tidied_list(field.name)
           or format.read_list(field).groups.sorted(layout.comes_before)
       }
     }

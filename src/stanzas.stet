@@ -43,8 +43,6 @@ pub fn Extra.text(self) -> Str {
   }
 }
 
-pub fn Field.is_continued(self) -> Bool { @rest.any(extra => extra is :continuation(_)) }
-
 pub fn Stanza.has_field(self, name: Str) -> Bool {
   claim result == @meaning().has_field(format.lower_case(name))
 

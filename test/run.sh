@@ -21,9 +21,9 @@ stanzas 'z|y,a(>=1)' > many
 stanzas 'a (>= 1), z | y' | cmp - out
 
 # One list of 300,000 dependencies, in reverse order.
-{ echo 'Depends:'; seq -f ' p%06g,' 300000 -1 1; } > long
+{ echo 'Source: s'; echo 'Depends:'; seq -f ' p%06g,' 300000 -1 1; } > long
 "$PROGRAM" long > out
-{ echo 'Depends:'; seq -f ' p%06g,' 1 299999; echo ' p300000'; } | cmp - out
+{ echo 'Source: s'; echo 'Depends:'; seq -f ' p%06g,' 1 299999; echo ' p300000'; } | cmp - out
 
 # 100,000 mistakes are all reported, and there's no copy.
 { echo 'Package: p'; seq -f ' %g' 100000; } > wrong

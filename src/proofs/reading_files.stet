@@ -9,7 +9,7 @@ import ./sorting
 // Says whether `tidied` could be written, and has the same list as `field` but in order.
 pub spec fn reads_back(tidied: Field, field: Field) -> Bool {
   if tidied.name != field.name or not is_writable_field(tidied) { return false }
-  if format.list_kind(field.name) is none { return true }
+  if not format.is_tidied_list(field.name) { return true }
 
   is_permutation(read_list(tidied).groups, read_list(field).groups)
     and read_list(tidied).groups.sorted(layout.comes_before)
@@ -22,11 +22,7 @@ proof fn field_reads_back(field: Field, is_source: Bool) {
 
   reading_lists.list_is_writable(field)
   sorting.sorting_only_reorders(read_list(field))
-  reading_lists.list_reads_back(
-    field.name,
-    layout.sorted(read_list(field)),
-    is_source or field.is_continued(),
-  )
+  reading_lists.list_reads_back(field.name, layout.sorted(read_list(field)), is_source)
 }
 
 pub proof fn copy_reads_back(input: [u8]) {

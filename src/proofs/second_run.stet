@@ -10,7 +10,6 @@ proof fn sorted_groups_stay(groups: [Group], count: Int) {
   if count > 0 { sorted_groups_stay(groups, count - 1) }
 }
 
-// A list that was folded may be folded again, and one that wasn't has no new reason to be.
 proof fn field_stays(field: Field, is_source: Bool) {
   spec once = tidied_field(field, is_source)
 
@@ -18,12 +17,10 @@ proof fn field_stays(field: Field, is_source: Bool) {
 
   claim tidied_field(once, is_source) == once
 
-  if format.list_kind(field.name) is not none {
+  if format.is_tidied_list(field.name) {
     list = read_list(once)
     sorted_groups_stay(list.groups, list.groups.size)
     prove layout.sorted(list) == list
-    prove list.groups.size == 0
-      or layout.folded(list.groups, list.groups.size).last() is some(:continuation(_))
   }
 }
 
