@@ -112,6 +112,12 @@ test "each broken dependency is reported on its own line" {
   ]
 }
 
+// dpkg reads this as one profile, named "nocheck><!nodoc", so a space would change its meaning.
+test "two lists of profiles that touch are reported, and not pulled apart" {
+  problems = problems_in("Build-Depends: a,\n b <!nocheck><!nodoc>\n")
+  expect problems.map(problem => problem.line) == [2]
+}
+
 test "some lists may have alternatives" {
   name = each(
     "Depends",
