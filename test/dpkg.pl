@@ -1,6 +1,7 @@
 #!/usr/bin/env perl
 # Checks that dpkg's own parser finds the same meaning in a file before and after tidying. It tries
-# the example and dpkg's list of installed packages, or else the files that are its arguments.
+# the example, dpkg's list of installed packages and every spacing of a dependency, or else the files
+# that are its arguments.
 use strict;
 use warnings;
 use File::Basename;
@@ -35,10 +36,35 @@ sub meaning {
     return $text;
 }
 
+# Puts each kind of gap between each two characters of a list, and keeps the results that the program
+# accepts. It has to accept those that only have other whitespace where the sample has a space.
+sub respaced_lists {
+    my $sample = 'z:any ( >= 1:2-3 ) [ !x !y ] < !p q > < r > | b ( << 2 ) < s > , a [ x ] , c';
+    my $accepted = '';
+    for my $at (1 .. length($sample) - 1) {
+        my ($left, $right) = (substr($sample, 0, $at), substr($sample, $at));
+        my $had_space = $right =~ s/^ //;
+        for my $gap ('', ' ', "\t", "\n ") {
+            my $stanza = "Build-Depends: $left$gap$right\n\n";
+            open my $program, '|-', '"$PROGRAM" > /dev/null 2>&1' or die "can't run it: $!\n";
+            print $program $stanza;
+            if (close $program) {
+                $accepted .= $stanza;
+            } elsif ($? >> 8 != 1 or ($had_space and $gap ne '')) {
+                die "status $? for $stanza";
+            }
+        }
+    }
+    return $accepted;
+}
+
 my @files = @ARGV ? @ARGV : (dirname($0) . '/../example/control');
 if (not @ARGV) {
     system('dpkg-query --status > installed') == 0 or die "dpkg-query failed\n";
-    push @files, 'installed';
+    open my $respaced, '>', 'respaced' or die "respaced: $!\n";
+    print $respaced respaced_lists();
+    close $respaced or die "respaced: $!\n";
+    push @files, 'installed', 'respaced';
 }
 
 for my $file (@files) {
