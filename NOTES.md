@@ -30,6 +30,7 @@
 - In a dependency, a package name may have capitals or be one character long, as dpkg allows.
 - A version has to start with a digit or a variable.
 - The obsolete operators `<` and `>` are reported and not rewritten, since they're often a slip.
+- `<a><b>` is reported and not given its space, since dpkg reads it as one profile.
 - Architectures in one pair of brackets are all negated, or none is.
 - Only the first mistake between two commas is reported.
 - A repeated dependency is kept, and a folded list has no comma after its last group.

@@ -181,11 +181,7 @@ pub spec fn token_size(text: [u8]) -> Int {
   claim 1 <= result <= text.size
 
   if not word_ends.has(text[0]) { return text.find_in_or_end(word_ends) }
-  if text.size >= 2 and text[0] is '<' | '>' and (text[1] == text[0] or text[1] == '=') {
-    2
-  } else {
-    1
-  }
+  if text.size >= 2 and text[..2] is "<<" | "<=" | ">=" | ">>" | "><" { 2 } else { 1 }
 }
 
 pub spec fn read_tokens(text: [u8]) -> [[u8]] {

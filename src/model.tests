@@ -10,7 +10,7 @@ table Package | untidy: Str                              | tidy: Str            
   exact       | `c(=${v})`                               | `c (= ${v})`                             | true
   versioned   | "b(>=1:2-3)"                             | "b (>= 1:2-3)"                           | false
   folded      | "a:any\n (\n\t<< 2\n )"                  | "a:any (<< 2)"                           | false
-  restricted  | "zlib[y  x]< !q p><n>"                   | "zlib [y x] <!q p> <n>"                  | true
+  restricted  | "zlib[y  x]< !q p>  <n>"                 | "zlib [y x] <!q p> <n>"                  | true
   variable    | `${misc:Depends}`                        | `${misc:Depends}`                        | true
 }
 

@@ -15,6 +15,7 @@ pub type Reason =
   | unexpected(expected: Text, found: Text)
   | entry_cut_short(expected: Text)
   | mixed_architectures
+  | profile_lists_touch
   | alternatives_not_allowed
   | range_not_allowed
 
@@ -34,6 +35,7 @@ pub fn Reason.message(self) -> Text {
     :unexpected(expected, found) => "expected {expected}, but found '{found}'"
     :entry_cut_short(expected) => "expected {expected}, but the dependency ends here"
     :mixed_architectures => "either every architecture in the brackets has a '!', or none may"
+    :profile_lists_touch => "dpkg needs a space between two lists of build profiles, as in <a> <b>"
     :alternatives_not_allowed => "this field can't have alternatives ('|')"
     :range_not_allowed => "this field can only give an exact version, with '='"
   }

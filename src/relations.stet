@@ -256,6 +256,10 @@ fn Parser.profiles(edit self) -> List<Str> {
       == grammar.after_words(old @unread(), :profile, ">")
     invariant old @unread() == names.map(name => name.bytes) + @unread()
 
+    if @peek() == "><" {
+      fail Problem { line: @rest[0].line, reason: :profile_lists_touch }
+    }
+
     names.push(@word("a build profile or '>'", words.is_profile))
   }
 

@@ -17,7 +17,7 @@ fn complaint(text: Str) -> Text {
 
 test "spacing is evened out, and nothing is reordered" {
   expect respaced("z|a") == "z | a"
-  expect respaced("z:any(>=1:2-3)[!y !x]<q !p><a>|b") == "z:any (>= 1:2-3) [!y !x] <q !p> <a> | b"
+  expect respaced("z:any(>=1:2-3)[!y !x]<q !p>\t<a>|b") == "z:any (>= 1:2-3) [!y !x] <q !p> <a> | b"
   expect respaced("  a  (  =\t1 )  [ y  x ]  < p >") == "a (= 1) [y x] <p>"
   operator = each("<<", "<=", "=", ">=", ">>")
   expect respaced("a({operator}1)") == "a ({operator} 1)"
@@ -35,6 +35,8 @@ test "a mistake is reported on the line that has it" {
   expect complaint("a [x") == "1: expected an architecture or ']', but the dependency ends here"
   expect complaint("a <>") == "1: expected a build profile, but found '>'"
   expect complaint("a <p | b") == "1: expected a build profile or '>', but found '|'"
+  expect complaint("a <p\n><q>")
+    == "2: dpkg needs a space between two lists of build profiles, as in <a> <b>"
   expect complaint("a [x] (= 1)") == "1: expected ',' or '|', but found '('"
 }
 

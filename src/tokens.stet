@@ -27,8 +27,14 @@ pub fn split(text: Str, line: Int) -> List<Token> {
 
     start = scanner.offset()
     is_word = not scanner.eat_until_one_of(word_ends).is_empty()
+
+    // dpkg doesn't take "><" for two brackets, so it's one token, which no rule accepts.
     is_pair = not is_word
-      and (scanner.eat("<<") or scanner.eat("<=") or scanner.eat(">=") or scanner.eat(">>"))
+      and (scanner.eat("<<")
+        or scanner.eat("<=")
+        or scanner.eat(">=")
+        or scanner.eat(">>")
+        or scanner.eat("><"))
     if not is_word and not is_pair { _ = scanner.next() }
     tokens.push(Token { text: scanner.text_since(start), line })
   }
@@ -36,6 +42,8 @@ pub fn split(text: Str, line: Int) -> List<Token> {
 
 fn texts(text: Str) -> Text { split(text, 1).map(token => token.text).join(" ") }
 
-expect texts("a:any(>=1:2~)[!x\ty]<p><q>|é,") == "a:any ( >= 1:2~ ) [ !x y ] < p > < q > | é ,"
+expect texts("a:any(>=1:2~)[!x\ty]<p> <q><r>|é,")
+  == "a:any ( >= 1:2~ ) [ !x y ] < p > < q >< r > | é ,"
+
 expect texts(" (=>1) (<<<2)") == "( = > 1 ) ( << < 2 )"
 expect texts(" \t") == ""
