@@ -82,6 +82,8 @@ test "folded, multiline and user-defined fields keep their continuation lines" {
     "Conffiles",
     "Environment",
     "Installed-Build-Depends",
+    "Build-Tainted-By",
+    "Binary-Only-Changes",
     "X-Note",
     "XB-Note",
   )
