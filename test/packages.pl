@@ -34,7 +34,7 @@ my $maintainer = 'Ann Example <ann@example.org>';
 my $signature = " -- $maintainer  Mon, 01 Jan 2024 00:00:00 +0000\n";
 save('debian/changelog', "foo (1.0) unstable; urgency=low\n\n  * First.\n\n$signature");
 
-my $source = "Source: foo\nSection: misc\nPriority: optional\nMaintainer: $maintainer\n\n";
+my $source = "Source: foo\nSection: misc\nPriority: optional\nMaintainer: $maintainer\n";
 my $package = "Package: foo\nArchitecture: all\nDescription: short\n long\n";
 my $binary = "${package}Version: 1.0\nMaintainer: $maintainer\n";
 my $binary_path = 'debian/tmp/DEBIAN/control';
@@ -74,7 +74,25 @@ sub check_same_package {
 for my $count (2, 9) {
     check_same_package($binary_path, $binary . lists('', $count, $_)) for ',', ",\n ", "\n , ";
     for my $separator (',', ",\n ", ",\n# why\n ") {
-        check_same_package('debian/control', $source . $package . lists($_, $count, $separator))
+        check_same_package('debian/control', "$source\n$package" . lists($_, $count, $separator))
             for '', 'XB-';
     }
 }
+
+# Every kind of control file that dpkg writes is accepted. A binary-only rebuild has the most
+# fields, and this many packages make dpkg fold its list of them.
+make_path('debian/source');
+save('debian/source/format', "3.0 (native)\n");
+save('debian/control', join "\n",
+    "${source}Uploaders: $maintainer,\n Bo <bo\@example.org>\nBuild-Depends: dpkg,\n perl\n",
+    $package . lists('', 9, ",\n "),
+    map { $package =~ s/foo/foo-with-a-long-name-$_/r } 1 .. 50);
+run('dpkg-source --build .');
+
+save('debian/changelog',
+    "foo (1.0+b1) unstable; urgency=low, binary-only=yes\n\n  * Rebuilt. Closes: #1\n\n$signature\n"
+        . run('cat debian/changelog'));
+run($_) for 'rm debian/files', 'dpkg-gencontrol -pfoo', 'dpkg-deb --build -Znone debian/tmp ..',
+    'dpkg-genbuildinfo --build=binary --always-include-kernel --always-include-path -O../buildinfo',
+    'dpkg-genchanges --build=binary -O../changes';
+run("\"\$PROGRAM\" $_") for $binary_path, '../foo_1.0.dsc', '../changes', '../buildinfo';
