@@ -6,8 +6,7 @@
   anywhere. So it's never reported, and outside a debian/control the copy has it on one line.
 - **May a field that we don't know be continued?** Policy 5.1 makes one line the default, so that's
   reported. The exception is a user-defined field (`X-`, `XS-`, `XBC-` and so on), whose definition
-  we can't see. Its lines are kept as they are. So a .buildinfo is refused if it has a
-  Build-Tainted-By, which dpkg folds and we don't know.
+  we can't see. Its lines are kept as they are.
 
 ## Rules that must always hold
 1. A continuation line where none is allowed is always reported, with its line number.

@@ -40,8 +40,8 @@ versions, `[architectures]` and `<profiles>`.
 | Depends, Pre-Depends, Recommends, Suggests, Build-Depends (-Arch, -Indep) | refolded | |
 | Enhances, Breaks, Conflicts, Replaces, Build-Conflicts (-Arch, -Indep) | refolded | no alternatives |
 | Provides, Built-Using, Static-Built-Using | refolded | no alternatives, and only `=` |
-| Description, Changes, Files, Checksums-Md5 (-Sha1, -Sha256), Package-List, Conffiles, Environment | kept | |
-| Uploaders, Binary, Dgit, Tag, Installed-Build-Depends, user-defined `X-` and `X[SBC]-` fields | kept | |
+| Description, Changes, Files, Checksums-Md5 (-Sha1, -Sha256), Package-List, Conffiles, Environment, Binary-Only-Changes | kept | |
+| Uploaders, Binary, Dgit, Tag, Installed-Build-Depends, Build-Tainted-By, user-defined `X-` and `X[SBC]-` fields | kept | |
 | Any other | reported | |
 
 ## What's left out

@@ -22,7 +22,7 @@ pub fn Kind.may_continue(self) -> Bool {
   }
 }
 
-// Tag, Conffiles and the two fields of a .buildinfo come from dpkg and not from Policy.
+// Tag, Conffiles and the fields of a .buildinfo come from dpkg and not from Policy.
 fn known_kind(lower_name: Str) -> Kind? {
   match lower_name {
     "source" | "package" | "version" | "architecture" | "maintainer" | "changed-by" | "section"
@@ -30,9 +30,10 @@ fn known_kind(lower_name: Str) -> Kind? {
       | "installed-size" | "package-type" | "rules-requires-root" | "testsuite" | "format" | "date"
       | "distribution" | "urgency" | "closes" | "vcs-browser" | "vcs-arch" | "vcs-bzr" | "vcs-cvs"
       | "vcs-darcs" | "vcs-git" | "vcs-hg" | "vcs-mtn" | "vcs-svn" => :simple
-    "uploaders" | "binary" | "dgit" | "tag" | "installed-build-depends" => :folded
+    "uploaders" | "binary" | "dgit" | "tag" | "installed-build-depends" | "build-tainted-by" =>
+      :folded
     "description" | "changes" | "files" | "checksums-md5" | "checksums-sha1" | "checksums-sha256"
-      | "package-list" | "conffiles" | "environment" => :multiline
+      | "package-list" | "conffiles" | "environment" | "binary-only-changes" => :multiline
     "depends" | "pre-depends" | "recommends" | "suggests" | "build-depends" | "build-depends-arch"
       | "build-depends-indep" => :relationship(:choices)
     "enhances" | "breaks" | "conflicts" | "replaces" | "build-conflicts" | "build-conflicts-arch"

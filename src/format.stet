@@ -49,9 +49,10 @@ spec fn is_known_one_line(name: [u8]) -> Bool {
 // A field has to fit on one line unless something here says otherwise (Policy 5.1).
 pub spec fn may_continue(name: [u8]) -> Bool {
   list_kind(name) is not none
-    or base_name(name) is "binary" | "changes" | "checksums-md5" | "checksums-sha1"
-      | "checksums-sha256" | "conffiles" | "description" | "dgit" | "environment" | "files"
-      | "installed-build-depends" | "package-list" | "tag" | "uploaders"
+    or base_name(name) is "binary" | "binary-only-changes" | "build-tainted-by" | "changes"
+      | "checksums-md5" | "checksums-sha1" | "checksums-sha256" | "conffiles" | "description"
+      | "dgit" | "environment" | "files" | "installed-build-depends" | "package-list" | "tag"
+      | "uploaders"
     or (is_user_defined(name) and not is_known_one_line(name))
 }
 
