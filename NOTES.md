@@ -6,7 +6,15 @@
   anywhere. So it's never reported, and outside a debian/control the copy has it on one line.
 - **May a field that we don't know be continued?** Policy 5.1 makes one line the default, so that's
   reported. The exception is a user-defined field (`X-`, `XS-`, `XBC-` and so on), whose definition
-  we can't see. Its lines are kept as they are.
+  we can't see. Its lines are kept as they are. But dpkg drops the prefix when it copies one, so a
+  folded XS-Go-Import-Path is accepted, and the Go-Import-Path in its .dsc is refused.
+- **Should a line of only spaces and tabs be reported?** It separates stanzas, as Policy 5.1 allows
+  and dpkg-source does. So one that's left below a description moves the fields under it to a new
+  stanza, with no warning. dpkg-deb reports it.
+- **Should what only a debian/control may hold be reported elsewhere?** Comments, variables and
+  restrictions pass in every kind of file, so dpkg-deb may refuse a DEBIAN/control that we accept.
+- **Should `foo ${version-limit}` be accepted?** dpkg builds it if the variable holds `(>= 1)`. It's
+  reported, since it can't be told from a missing comma.
 
 ## Rules that must always hold
 1. A continuation line where none is allowed is always reported, with its line number.
@@ -18,7 +26,6 @@
 7. If my file builds a package, its copy builds the same one.
 
 ## Other rules that a user would notice
-- A line of only spaces and tabs separates stanzas, as an empty one does.
 - CR LF becomes LF, and a byte order mark is dropped. Any other carriage return is reported.
 - A continuation of a line that can't be read isn't reported, since its field isn't known.
 - A file with no fields is reported, at line 1.

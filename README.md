@@ -51,7 +51,8 @@ versions, `[architectures]` and `<profiles>`.
 - Whether a package, an architecture or a profile exists, and whether dependencies are redundant.
 - Signed files, which are refused, and other formats that look alike, such as debian/copyright and
   debian/tests/control.
-- A variable that stands for punctuation, as in `foo ${version-limit}`, which is reported.
+- A variable that stands for punctuation, as in `foo ${version-limit}`, or that's inside another
+  variable. Both are reported.
 
 ## What's proved, and what's tested
 Proved, for every input that fits in memory (it holds the whole file):
@@ -63,8 +64,8 @@ Proved, for every input that fits in memory (it holds the whole file):
   order. Every other field has the same value, but for the spaces around it, and the same lines
   below it byte for byte, so a description keeps its lines and indentation. No comment is lost.
 - **Formatting the copy again changes nothing,** and a copy is never refused.
-- Every list that's tidied is sorted, and is spaced and folded as described above. Outside a
-  debian/control, only a comment in a list can leave it folded.
+- Every list that's tidied is sorted, and is spaced and folded as described above. So outside a
+  debian/control it's on one line, unless it has a comment.
 - A file is accepted just when it has a field and passes the checks above. Which words count as a
   package name, a version, an architecture or a profile is only tested, since the claims ask the
   code.
@@ -75,15 +76,18 @@ Proved, for every input that fits in memory (it holds the whole file):
 
 The proofs stop at these, which are only tested:
 - That *all* of a refused file's other mistakes are found, and on the right lines: bad bytes,
-  repeated fields and broken dependencies. Also the words of every message.
-- That the claims read the format as Debian does. They go by `src/format.stet` for what a file
-  means, `src/grammar.stet` for which are valid, and `src/layout.stet` for what a copy looks like.
+  repeated fields and broken dependencies.
+- How each mistake is printed: its words, and that the number shown is the line that was found.
+- That the claims read the format as Debian does, and so that dpkg accepts a copy. They go by
+  `src/format.stet` for what a file means, `src/grammar.stet` for which are valid, and
+  `src/layout.stet` for what a copy looks like.
 - Parsing the command line, and the time and memory that a large file takes.
 
 The tests use examples, a model on generated files of every kind, and damaged files, whose meaning a
 separate reader compares before and after. Scripts check that dpkg's own parser reads the same
-meaning before and after, that dpkg-deb builds the same package, and that large files work. No rule
-is left to a check at run time.
+meaning before and after, that dpkg-deb builds the same package, that the files which dpkg writes
+for a sample package are accepted, and that large files work. No rule is left to a check at run
+time.
 
 To read the claims, start with `tidy` in `src/control.stet`, `src/promises.stet` and
 `src/main.stet`. The lemmas are in `src/proofs/`. A change to a rule or to the layout has to be made

@@ -51,8 +51,8 @@ pub proof fn lists_are_sorted(input: [u8]) {
 }
 
 // dpkg-deb can refuse a folded list, so tidying folds none that it would get to read. It reads
-// every list but a debian/control's own, which dpkg rewrites first, and it allows no comment in
-// one.
+// every list but a debian/control's own, which dpkg rewrites first. A list with a comment in it
+// has to stay folded, but dpkg-deb refuses that one anyway.
 pub proof fn packaged_lists_are_not_folded(input: [u8]) {
   spec stanzas = format.read(input)
   claim if control.tidy(input) returns output {

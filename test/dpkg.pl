@@ -1,7 +1,7 @@
 #!/usr/bin/env perl
 # Checks that dpkg's own parser finds the same meaning in a file before and after tidying. It tries
-# the example, dpkg's list of installed packages and every spacing of a dependency, or else the files
-# that are its arguments.
+# the example, dpkg's list of installed packages and every spacing of a dependency, or else the
+# files that are its arguments.
 use strict;
 use warnings;
 use File::Basename;
@@ -36,8 +36,8 @@ sub meaning {
     return $text;
 }
 
-# Puts each kind of gap between each two characters of a list, and keeps the results that the program
-# accepts. It has to accept those that only have other whitespace where the sample has a space.
+# Puts each kind of gap between each two characters of a list, and keeps the results that the
+# program accepts. It has to accept any whitespace where the sample has a space.
 sub respaced_lists {
     my $sample = 'z:any ( >= 1:2-3 ) [ !x !y ] < !p q > < r > | b ( << 2 ) < s > , a [ x ] , c';
     my $accepted = '';
