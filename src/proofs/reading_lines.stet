@@ -58,9 +58,7 @@ proof fn cut_into_lines(lines: [Line]) {
     line_reads_back(lines[0])
     cut_into_lines(lines[1..])
     first = line_text(lines[0])
-    prove lines == [lines[0]] + lines[1..]
     prove written(lines) == first + "\n" + written(lines[1..])
-    prove written(lines).find_or_end('\n') == first.size
 
     // So the first line is cut off whole, and the others are left.
     prove written(lines).line_list() == [first] + written(lines[1..]).line_list()
