@@ -1,20 +1,12 @@
 # Notes
 
 ## Open questions
-- **May a dependency list be folded in any kind of control file?** Policy 7.1 allows it only in a
-  source package's debian/control, but SPEC.md lets the field decide, and dpkg reads most foldings
-  anywhere. So it's never reported, and outside a debian/control the copy has it on one line.
-- **May a field that we don't know be continued?** Policy 5.1 makes one line the default, so that's
-  reported. The exception is a user-defined field (`X-`, `XS-`, `XBC-` and so on), whose definition
-  we can't see. Its lines are kept as they are. But dpkg drops the prefix when it copies one, so a
-  folded XS-Go-Import-Path is accepted, and the Go-Import-Path in its .dsc is refused.
-- **Should a line of only spaces and tabs be reported?** It separates stanzas, as Policy 5.1 allows
-  and dpkg-source does. So one that's left below a description moves the fields under it to a new
-  stanza, with no warning. dpkg-deb reports it.
-- **Should what only a debian/control may hold be reported elsewhere?** Comments, variables and
-  restrictions pass in every kind of file, so dpkg-deb may refuse a DEBIAN/control that we accept.
-- **Should `foo ${version-limit}` be accepted?** dpkg builds it if the variable holds `(>= 1)`. It's
-  reported, since it can't be told from a missing comma.
+- **What should `--diff` call a symbolic link that I name?** It has the link's name, as the ticket
+  says, but `patch` refuses to change a file through a link. The name of the file that it leads to
+  would apply, and wouldn't match `--check`. A link to a folder is fine if it stays below the
+  current one.
+- **Is a folder a package if its debian or debian/control is a symbolic link?** The search follows
+  neither, so it says no, and goes on into the subfolders, where it may find upstream's test data.
 
 ## Rules that must always hold
 1. A continuation line where none is allowed is always reported, with its line number.
@@ -22,10 +14,21 @@
 3. A description keeps its lines and their indentation.
 4. Every stanza and field stays, in its order, and no comment is lost.
 5. Formatting the output again changes nothing.
-6. I get a tidied copy or errors, never both, and my file is never touched.
+6. For each file I get a tidied copy or errors, never both. Only `--write` ever changes a file.
 7. If my file builds a package, its copy builds the same one.
+8. After `--write`, every file holds its old bytes or exactly the copy that the plain command prints
+   for it, even if the disk fills or the run is killed.
+9. `--check` names just the files that `--write` would replace, and applying `--diff` gives the same
+   bytes. After a `--write` that exits with 0, `--check` on the same paths exits with 0.
 
 ## Other rules that a user would notice
+- A dependency list may be folded in any kind of control file, though Policy 7.1 allows it only in a
+  debian/control.
+- A field that we don't know can't be continued, unless it's user-defined (`X-`, `XS-` and so on).
+  So a folded XS-Go-Import-Path is accepted, and the Go-Import-Path in its .dsc is refused.
+- A line of only spaces and tabs separates stanzas, with no warning, even below a description.
+- Comments, variables and restrictions pass in every kind of file, even where dpkg-deb refuses them.
+- `foo ${version-limit}` is reported, since it can't be told from a missing comma.
 - CR LF becomes LF, and a byte order mark is dropped. Any other carriage return is reported.
 - A continuation of a line that can't be read isn't reported, since its field isn't known.
 - A file with no fields is reported, at line 1.
@@ -42,3 +45,8 @@
 - A repeated dependency is kept, and a folded list has no comma after its last group.
 - A comment in the middle of a group goes above it. One that no group follows stays below the list.
 - The message for a forbidden continuation line quotes at most 80 bytes of the field's name.
+- With an option, a file that comes up again under another name, as through a symbolic link, is
+  handled only the first time too, or its diff would be applied twice. Hard links count as separate
+  files, and `--write` parts them.
+- Only a regular file counts as a folder's debian/control.
+- `--write` leaves a file alone, and fails for it, if it finds that the file changed after it was read.
