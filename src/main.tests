@@ -1,5 +1,5 @@
 // These tests run the real main on a simulated machine.
-import server/scenarios { CommandResult, run_command }
+import server/scenarios { CommandResult, read_file, run_command }
 
 fn with_tool(scene: fn()) {
   scenarios.run(
@@ -78,5 +78,59 @@ test "a missing file or a wrong command line exits with 2" with scenarios {
       == CommandResult { exit_code: 2, stderr: "controlfmt: \"x\": no such file or folder\n" }
     expect run_command("good bad").exit_code == 2
     expect run_command("--help").stdout.contains("usage")
+  })
+}
+
+const untidy = "Package: a\nDepends: z|y,b\n"
+const tidy = "Package: a\nDepends: b, z | y\n"
+const wrong = "Package: a\n b\nDepends: z,b\n"
+
+fn with_files(files: [(Str, [u8])], scene: fn()) {
+  scenarios.run(main, autostart: false, files: files, scene)
+}
+
+fn mistake_in(name: Str) -> Text {
+  "{name}:2: Package must fit on one line, so it can't be continued\n"
+}
+
+test "--check names each untidy file once, in the order given" with scenarios {
+  with_files([("a", untidy), ("b", "A: b\r\n"), ("tidy", tidy)], () => {
+    expect run_command("--check ./b tidy a b ././a")
+      == CommandResult { exit_code: 3, stdout: "b\na\n" }
+    expect run_command("--check tidy") == CommandResult {}
+    expect read_file("a") == untidy
+  })
+}
+
+test "--check reads standard input once, and tells it from a file" with scenarios {
+  with_files([("-", untidy), ("<stdin>", wrong)], () => {
+    expect run_command("--check", input: "Package: a\nDepends: b, z")
+      == CommandResult { exit_code: 3, stdout: "<stdin>\n" }
+    expect run_command("--check - ./- -", input: untidy)
+      == CommandResult { exit_code: 3, stdout: "<stdin>\n-\n" }
+    expect run_command("--check - '<stdin>'", input: tidy)
+      == CommandResult { exit_code: 1, stderr: mistake_in("<stdin>") }
+  })
+}
+
+test "a failure outranks mistakes, which outrank an untidy file, and none stops the rest"
+    with scenarios {
+  with_files([("a", untidy), ("bad", wrong)], () => {
+    expect run_command(each("--check ./bad a", "--check a bad"))
+      == CommandResult { exit_code: 1, stdout: "a\n", stderr: mistake_in("bad") }
+
+    stderr = "controlfmt: \"x\": no such file or folder\n" + mistake_in("bad")
+    expect run_command("--check ./x bad a x")
+      == CommandResult { exit_code: 2, stdout: "a\n", stderr }
+  })
+}
+
+test "with no option there's one file at most, no folder, and its name is as given" with scenarios {
+  with_files([("bad", wrong), ("a/debian/control", tidy)], () => {
+    expect run_command("./bad") == CommandResult { exit_code: 1, stderr: mistake_in("./bad") }
+    expect run_command("a")
+      == CommandResult { exit_code: 2, stderr: "controlfmt: \"a\": it's a folder\n" }
+    expect run_command("bad bad").stderr
+      == "controlfmt: too many arguments for [FILE]: expected at most 1 (see --help)\n"
   })
 }

@@ -1,4 +1,5 @@
 // What can be wrong with a control file, and how each mistake is worded.
+import system
 
 pub data Problem { line: Int, reason: Reason }
 
@@ -39,4 +40,16 @@ pub fn Reason.message(self) -> Text {
     :alternatives_not_allowed => "this field can't have alternatives ('|')"
     :range_not_allowed => "this field can only give an exact version, with '='"
   }
+}
+
+fn problem_line(name: Str, problem: Problem) -> LogLine {
+  system.unquoted_line("{name}:{problem.line}: {problem.reason.message()}")
+}
+
+pub fn report(name: Str, problems: [Problem]) {
+  // Each mistake gets one line, in order.
+  claim Log.line.calls.size == problems.size
+  claim every index, call in Log.line.calls { call.args.s == problem_line(name, problems[index]) }
+
+  for problem in problems { Log.line(problem_line(name, problem)) }
 }

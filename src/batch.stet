@@ -1,0 +1,69 @@
+// Runs --check on any number of files. Each stands alone, so whatever goes wrong with one, the rest
+// are still handled.
+import cli
+import io
+import system
+import ./control
+import ./names
+import ./problems
+
+// How handling a file ended. A run exits with the code of the last of these that any file had.
+table Outcome | exit_code: u8 {
+  fine        | 0
+  untidy      | 3
+  mistakes    | 1
+  failed      | 2
+}
+
+fn worse_of(a: Outcome, b: Outcome) -> Outcome {
+  if Int(a) >= Int(b) { a } else { b }
+}
+
+fn report_failure(name: Str, reason: system.FsError) -> Outcome {
+  Log.line("controlfmt: {io.Error { path: name, reason }}")
+  :failed
+}
+
+fn check(name: Str, input: [u8]) -> Outcome {
+  tidied = control.tidy(input) catch rejected {
+    problems.report(name, rejected.problems)
+    return :mistakes
+  }
+
+  if tidied.bytes == input { return :fine }
+
+  output = names.line(name)
+  io.with_stdout(add => add(output)) catch e {
+    Log.line("controlfmt: the output is incomplete, at {name}: {e}")
+    return :failed
+  }
+
+  :untidy
+}
+
+// Reads standard input if there's no path.
+fn handle(name: Str, path: Path?) -> Outcome {
+  input = io.reader_or_stdin(path).read_all() catch e { return report_failure(name, e.reason) }
+  check(name, input)
+}
+
+// Returns the exit code.
+pub fn run(paths: [cli.FileOrDash]) -> u8 {
+  if paths.is_empty() { return handle(names.standard_input, none).exit_code }
+
+  var worst = Outcome.fine, seen = Set<Text>(), has_read_stdin = false
+  for given in paths {
+    file = given.file() else {
+      if not has_read_stdin { worst = worse_of(worst, handle(names.standard_input, none)) }
+      has_read_stdin = true
+      continue
+    }
+
+    name = names.of_path(file.text())
+    if seen.has(name) { continue }
+    seen.add(name)
+    worst = worse_of(worst, handle(name, file.path()))
+  }
+
+  worst.exit_code
+}

@@ -1,0 +1,12 @@
+expect of_path("team/a") == "team/a"
+expect of_path("./team/") == "team/"
+expect of_path("././/a/./b") == "a/./b"
+expect of_path("../a") == "../a"
+expect of_path("/a") == "/a"
+expect of_path(".a") == ".a"
+expect of_path(".") == "."
+expect of_path("./") == "."
+
+expect line("a b\"é") == "a b\"é\n".bytes
+expect line(system.decode_file_name([0xff])) == [0xff, '\n']
+expect line("a\n\t\"\\") == concat([`"a\n\011\"\\"`, "\n"])
