@@ -6,6 +6,7 @@ import system
 import ./control
 import ./names
 import ./problems
+import ./search { Found }
 
 // How handling a file ended. A run exits with the code of the last of these that any file had.
 table Outcome | exit_code: u8 {
@@ -47,6 +48,17 @@ fn handle(name: Str, path: Path?) -> Outcome {
   check(name, input)
 }
 
+fn handle_found(found: Found) -> Outcome {
+  match found.kind {
+    :file(path) => handle(found.name, path)
+    :failure(reason) => report_failure(found.name, reason)
+    :no_packages => {
+      Log.line("controlfmt: {found.name}: no debian/control was found in this folder or below it")
+      :failed
+    }
+  }
+}
+
 // Returns the exit code.
 pub fn run(paths: [cli.FileOrDash]) -> u8 {
   if paths.is_empty() { return handle(names.standard_input, none).exit_code }
@@ -59,10 +71,11 @@ pub fn run(paths: [cli.FileOrDash]) -> u8 {
       continue
     }
 
-    name = names.of_path(file.text())
-    if seen.has(name) { continue }
-    seen.add(name)
-    worst = worse_of(worst, handle(name, file.path()))
+    for found in search.expand(names.of_path(file.text()), file.path()) {
+      if seen.has(found.name) { continue }
+      seen.add(found.name)
+      worst = worse_of(worst, handle_found(found))
+    }
   }
 
   worst.exit_code

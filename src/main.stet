@@ -11,8 +11,9 @@ import ./problems
 
 // Checks a Debian control file, and prints a copy with its dependency lists tidied.
 data Options {
-  files: List<cli.FileOrDash>,  // a control file, or standard input if it's - or left out
-  check: Bool,                  // print the name of each untidy file
+  // a control file, a folder for --check to search, or standard input if it's - or left out
+  files: List<cli.FileOrDash>,
+  check: Bool,  // print the name of each untidy file
 } where check or files.size <= 1, "too many arguments for [FILE]: expected at most 1"
 
 Options is cli.Cli { files as "FILE" }

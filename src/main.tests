@@ -134,3 +134,35 @@ test "with no option there's one file at most, no folder, and its name is as giv
       == "controlfmt: too many arguments for [FILE]: expected at most 1 (see --help)\n"
   })
 }
+
+const team: List<(Str, [u8])> = [
+  ("team/bb/debian/control", "Source: bb\nBuild-Depends: zlib1g-dev,cmake\n"),
+  ("team/aa/debian/control", "Source: aa\nBuild-Depends: zlib1g-dev,cmake\n"),
+  ("team/aa/t/debian/control", "not a field\n"),
+  ("team/cc/debian/control", "Source: cc\nBuild-Depends: cmake, zlib1g-dev\n"),
+  ("team/.old/debian/control", "Source: old\nBuild-Depends: zlib1g-dev,cmake\n"),
+  ("team/more/dd/debian/control", "Source: dd\r\n"),
+]
+
+test "--check searches a tree of packages" with scenarios {
+  stdout = "team/aa/debian/control\nteam/bb/debian/control\nteam/more/dd/debian/control\n"
+  with_files(team, () => {
+    expect run_command(each("--check ./team/", "--check .", "--check team/aa team team/bb"))
+      == CommandResult { exit_code: 3, stdout }
+  })
+}
+
+test "the current folder's control file is called debian/control" with scenarios {
+  with_files([("debian/control", wrong)], () => {
+    expect run_command(each("--check .", "--check ./ debian/control"))
+      == CommandResult { exit_code: 1, stderr: mistake_in("debian/control") }
+  })
+}
+
+test "a folder that yields no file is a failure" with scenarios {
+  stderr = "controlfmt: docs: no debian/control was found in this folder or below it\n"
+  with_files([("docs/readme", "hello\n"), ("good", tidy), ("bad", wrong)], () => {
+    expect run_command("--check docs good bad")
+      == CommandResult { exit_code: 2, stderr: stderr + mistake_in("bad") }
+  })
+}

@@ -14,6 +14,15 @@ pub fn of_path(given: Str) -> Text {
   if rest.is_empty() { "." } else { rest }
 }
 
+// The name of something that was found in a folder.
+pub fn below(folder: Str, found: Str) -> Text {
+  if folder == "." { return found }
+
+  var rest = folder
+  while rest.strip_suffix("/") is some(before) { rest = before }
+  "{rest}/{found}"
+}
+
 // Quotes a name as C does a string, which is the form that git prints and patch reads.
 fn quoted(name: [u8]) -> List<u8> {
   var out: List<u8> = ['"']

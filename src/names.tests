@@ -7,6 +7,11 @@ expect of_path(".a") == ".a"
 expect of_path(".") == "."
 expect of_path("./") == "."
 
+expect below(".", "debian/control") == "debian/control"
+expect below("team", "a") == "team/a"
+expect below("team//", "a") == "team/a"
+expect below("/", "a") == "/a"
+
 expect line("a b\"é") == "a b\"é\n".bytes
 expect line(system.decode_file_name([0xff])) == [0xff, '\n']
 expect line("a\n\t\"\\") == concat([`"a\n\011\"\\"`, "\n"])
