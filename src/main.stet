@@ -1,5 +1,5 @@
 // controlfmt [FILE]
-// controlfmt --check [FILE...]
+// controlfmt --check|--diff [FILE...]
 must not panic
 
 import cli
@@ -11,12 +11,18 @@ import ./problems
 
 // Checks a Debian control file, and prints a copy with its dependency lists tidied.
 data Options {
-  // a control file, a folder for --check to search, or standard input if it's - or left out
-  files: List<cli.FileOrDash>,
-  check: Bool,  // print the name of each untidy file
-} where check or files.size <= 1, "too many arguments for [FILE]: expected at most 1"
+  files: List<cli.FileOrDash>,  // a control file, or with an option, any files and folders
+  check: Bool,                  // print the name of each untidy file
+  diff: Bool,                   // print a unified diff for each untidy file
+}
+  where not (check and diff), "only one of --check and --diff may be given",
+    check or diff or files.size <= 1, "too many arguments for [FILE]: expected at most 1"
 
 Options is cli.Cli { files as "FILE" }
+
+fn Options.mode(self) -> batch.Mode? {
+  if @check { :check } else if @diff { :diff } else { none }
+}
 
 fn read_input(file: cli.FileOrDash?) -> List<u8> {
   claim before io.reader_or_stdin(path) { path == file?.path() }
@@ -83,8 +89,8 @@ fn main() -> u8 {
   // all of the output and the exit code.
   claim cli.read called
   claim after cli.read<Options>(_) returned options {
-    if options.check {
-      batch.run(options.files) returned result
+    if options.mode() is some(mode) {
+      batch.run(mode, options.files) returned result
     } else {
       print_copy(options.files.first()) returned result
     }
@@ -98,5 +104,6 @@ fn main() -> u8 {
   claim never uses files except [files.read]
 
   options = cli.read<Options>("controlfmt") catch e { return cli.report(e) }
-  if options.check { batch.run(options.files) } else { print_copy(options.files.first()) }
+  mode = options.mode() else return print_copy(options.files.first())
+  batch.run(mode, options.files)
 }

@@ -166,3 +166,43 @@ test "a folder that yields no file is a failure" with scenarios {
       == CommandResult { exit_code: 2, stderr: stderr + mistake_in("bad") }
   })
 }
+
+test "--diff prints each untidy file's changes, with three lines of context" with scenarios {
+  hello = """
+    Source: hello
+    Build-Depends: texinfo,debhelper-compat(=13)
+
+    Package: hello
+    Architecture: any
+    Description: greets
+     the world
+
+    """
+  stdout = concat([
+    "--- a/hello/debian/control\n+++ b/hello/debian/control\n@@ -1,5 +1,5 @@\n Source: hello\n",
+    "-Build-Depends: texinfo,debhelper-compat(=13)\n",
+    "+Build-Depends: debhelper-compat (= 13), texinfo\n \n Package: hello\n Architecture: any\n",
+  ]).utf8_lossy()
+  with_files([("hello/debian/control", hello), ("good", tidy), ("bad", wrong)], () => {
+    expect run_command("--diff hello") == CommandResult { exit_code: 3, stdout }
+    expect run_command("--diff good") == CommandResult {}
+    expect run_command("--diff bad good hello")
+      == CommandResult { exit_code: 1, stdout, stderr: mistake_in("bad") }
+    expect read_file("hello/debian/control") == hello
+  })
+}
+
+test "--diff reads standard input, and shows a missing line feed" with scenarios {
+  stdout = "--- a/<stdin>\n+++ b/<stdin>\n@@ -1 +1 @@\n-A: b\n\\ No newline at end of file\n+A: b\n"
+  with_files([], () => {
+    expect run_command(each("--diff", "--diff -"), input: "A: b")
+      == CommandResult { exit_code: 3, stdout }
+  })
+}
+
+test "two options together are a wrong command line" with scenarios {
+  stderr = "controlfmt: only one of --check and --diff may be given (see --help)\n"
+  with_files([("a", untidy)], () => {
+    expect run_command("--check --diff a") == CommandResult { exit_code: 2, stderr }
+  })
+}

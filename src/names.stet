@@ -44,3 +44,16 @@ pub fn line(name: Str) -> List<u8> {
   bytes = system.raw_name_bytes(name)
   concat([if bytes.has('\n') { quoted(bytes) } else { bytes }, "\n"])
 }
+
+// The two lines above a file's hunks.
+pub fn diff_header(name: Str) -> List<u8> {
+  concat(["--- ", for_patch("a/{name}"), "\n+++ ", for_patch("b/{name}"), "\n"])
+}
+
+// patch ends a name at its first space unless a tab follows it, and drops the spaces before that
+// tab.
+fn for_patch(name: Str) -> List<u8> {
+  bytes = system.raw_name_bytes(name)
+  if bytes.any(byte => byte < ' ') or bytes.ends_with(" ") { return quoted(bytes) }
+  if bytes.has(' ') { bytes + ['\t'] } else { bytes }
+}
