@@ -1,7 +1,8 @@
-// Runs --check or --diff on any number of files. Each stands alone, so whatever goes wrong with
-// one, the rest are still handled.
+// Runs --check, --diff or --write on any number of files. Each stands alone, so whatever goes wrong
+// with one, the rest are still handled.
 import cli
 import diff
+import file_changes
 import io
 import system
 import ./control
@@ -11,7 +12,7 @@ import ./search { Found }
 
 const context_lines = 3
 
-pub type Mode = check | diff
+pub type Mode = check | diff | write
 
 // How handling a file ended. A run exits with the code of the last of these that any file had.
 table Outcome | exit_code: u8 {
@@ -30,31 +31,62 @@ fn report_failure(name: Str, reason: system.FsError) -> Outcome {
   :failed
 }
 
-fn preview(mode: Mode, name: Str, input: [u8]) -> Outcome {
-  tidied = control.tidy(input) catch rejected {
-    problems.report(name, rejected.problems)
-    return :mistakes
-  }
+// Returns the copy, or none if the file is tidy. All three options go by this, so that they agree.
+fn copy_if_untidy(input: [u8]) -> Text? {
+  tidied = control.tidy(input)
+  if tidied.bytes == input { none } else { tidied }
+}
 
-  if tidied.bytes == input { return :fine }
-
-  output = match mode {
-    :check => names.line(name)
-    :diff => names.diff_header(name) + diff.unified(input, tidied, context_lines)
-  }
-
+// Prints what there is to say about a file, and returns `outcome` unless that fails.
+fn print(name: Str, output: [u8], outcome: Outcome) -> Outcome {
   io.with_stdout(add => add(output)) catch e {
     Log.line("controlfmt: the output is incomplete, at {name}: {e}")
     return :failed
   }
 
-  :untidy
+  outcome
 }
 
 // Reads standard input if there's no path.
+fn preview(name: Str, path: Path?, shows_diff: Bool) -> Outcome {
+  input = io.reader_or_stdin(path).read_all()
+  tidied = copy_if_untidy(input) else return :fine
+  output = if shows_diff {
+    names.diff_header(name) + diff.unified(input, tidied, context_lines)
+  } else {
+    names.line(name)
+  }
+
+  print(name, output, :untidy)
+}
+
+fn rewrite(name: Str, path: Path) -> Outcome {
+  // A plain save would lose an edit that was made since the file was read.
+  original = file_changes.snapshot(path)
+  input = original.bytes else fail io.error(path, :missing)
+  tidied = copy_if_untidy(input) else return :fine
+  original.replace_if_unchanged(path, tidied)
+  print(name, names.line(name), :fine)
+}
+
 fn handle(mode: Mode, name: Str, path: Path?) -> Outcome {
-  input = io.reader_or_stdin(path).read_all() catch e { return report_failure(name, e.reason) }
-  preview(mode, name, input)
+  {
+    match mode {
+      :check => preview(name, path, shows_diff: false)
+      :diff => preview(name, path, shows_diff: true)
+
+      // The command line refuses standard input before it gets here.
+      :write => rewrite(name, path else fail io.Error { path: name, reason: :not_file })
+    }
+  } catch e {
+    match e {
+      io.Error(error) => report_failure(name, error.reason)
+      control.Rejected(rejected) => {
+        problems.report(name, rejected.problems)
+        :mistakes
+      }
+    }
+  }
 }
 
 fn handle_found(mode: Mode, found: Found) -> Outcome {

@@ -1,8 +1,10 @@
 // controlfmt [FILE]
 // controlfmt --check|--diff [FILE...]
+// controlfmt --write FILE...
 must not panic
 
 import cli
+import file_changes
 import io
 import ./batch
 import ./control
@@ -14,14 +16,18 @@ data Options {
   files: List<cli.FileOrDash>,  // a control file, or with an option, any files and folders
   check: Bool,                  // print the name of each untidy file
   diff: Bool,                   // print a unified diff for each untidy file
+  write: Bool,                  // replace each untidy file with its copy, and print its name
 }
-  where not (check and diff), "only one of --check and --diff may be given",
-    check or diff or files.size <= 1, "too many arguments for [FILE]: expected at most 1"
+  where [check, diff, write].count(is_given => is_given) <= 1,
+    "only one of --check, --diff and --write may be given",
+    check or diff or write or files.size <= 1, "too many arguments for [FILE]: expected at most 1",
+    not write or (files.size > 0 and files.all(file => file.file() is not none)),
+    "--write needs a file or a folder, and can't take standard input"
 
 Options is cli.Cli { files as "FILE" }
 
 fn Options.mode(self) -> batch.Mode? {
-  if @check { :check } else if @diff { :diff } else { none }
+  if @check { :check } else if @diff { :diff } else if @write { :write } else { none }
 }
 
 fn read_input(file: cli.FileOrDash?) -> List<u8> {
@@ -100,8 +106,11 @@ fn main() -> u8 {
   claim never uses Stdout except [io.with_stdout, cli.read, cli.report]
   claim never uses io.with_stdout except [print_copy, batch.run, cli.read, cli.report]
 
-  // No file is ever changed.
-  claim never uses files except [files.read]
+  // Only --write ever changes a file, and only by replacing it whole.
+  claim never uses files except [files.read, file_changes.Snapshot.replace_if_unchanged]
+  claim before file_changes.Snapshot.replace_if_unchanged(_, _, _, _) {
+    any cli.read<Options>(_) returned options { options.write }
+  }
 
   options = cli.read<Options>("controlfmt") catch e { return cli.report(e) }
   mode = options.mode() else return print_copy(options.files.first())

@@ -1,5 +1,7 @@
 // These tests run the real main on a simulated machine.
-import server/scenarios { CommandResult, read_file, run_command }
+import file_details
+import sim
+import server/scenarios { CommandResult, main_host, read_file, run_command }
 
 fn with_tool(scene: fn()) {
   scenarios.run(
@@ -201,8 +203,103 @@ test "--diff reads standard input, and shows a missing line feed" with scenarios
 }
 
 test "two options together are a wrong command line" with scenarios {
-  stderr = "controlfmt: only one of --check and --diff may be given (see --help)\n"
+  stderr = "controlfmt: only one of --check, --diff and --write may be given (see --help)\n"
   with_files([("a", untidy)], () => {
-    expect run_command("--check --diff a") == CommandResult { exit_code: 2, stderr }
+    expect run_command(each("--check --diff a", "--write --check a", "--diff a --write"))
+      == CommandResult { exit_code: 2, stderr }
+    expect read_file("a") == untidy
   })
+}
+
+test "--write replaces the untidy files that it's given, and no others" with scenarios {
+  with_files(team, () => {
+    expect run_command("--write team/more team/cc ./team/bb/debian/control")
+      == CommandResult { stdout: "team/more/dd/debian/control\nteam/bb/debian/control\n" }
+    expect read_file("team/more/dd/debian/control") == "Source: dd\n"
+    expect read_file("team/bb/debian/control") == "Source: bb\nBuild-Depends: cmake, zlib1g-dev\n"
+    expect run_command("--check team ./team/aa/debian/control")
+      == CommandResult { exit_code: 3, stdout: "team/aa/debian/control\n" }
+  })
+}
+
+test "--write goes on past a file that has mistakes, is missing or is read-only" with scenarios {
+  with_files([("bad", wrong), ("good", untidy), ("locked", untidy), ("last", untidy)], () => {
+    expect run_command("--write bad good")
+      == CommandResult { exit_code: 1, stdout: "good\n", stderr: mistake_in("bad") }
+
+    main_host().run_function(() => file_details.chmod("locked", 0o444))
+    stderr = concat([
+      "controlfmt: \"x\": no such file or folder\n",
+      "controlfmt: \"locked\": access is denied\n",
+    ]).utf8_lossy()
+    expect run_command("--write x ./locked last")
+      == CommandResult { exit_code: 2, stdout: "last\n", stderr }
+    expect read_file("bad") == wrong and read_file("locked") == untidy and read_file("x") is none
+    expect read_file("good") == tidy and read_file("last") == tidy
+  })
+}
+
+test "--write refuses standard input, and then writes nothing" with scenarios {
+  stderr =
+    "controlfmt: --write needs a file or a folder, and can't take standard input (see --help)\n"
+  with_files([("control", untidy)], () => {
+    expect run_command(each("--write control -", "--write -", "--write"), input: "Package: a\n")
+      == CommandResult { exit_code: 2, stderr }
+    expect read_file("control") == untidy
+  })
+}
+
+test "a full disk leaves each file as it was, and no other behind" with scenarios {
+  with_files([("a/debian/control", untidy), ("b", tidy)], () => {
+    room = each(0, 10)
+    main_host().edit_disk(disk => { disk.free_bytes = room })
+    run = run_command("--write a b")
+    expect run.exit_code == 2 and run.stdout == ""
+    expect run.stderr == "controlfmt: \"a/debian/control\": the disk is full\n"
+    expect read_file("a/debian/control") == untidy
+    expect main_host().run_function(() => io.list_names("a/debian")) == ["control"]
+  })
+}
+
+test "after a kill, a power loss or a failing disk, each file is the old one or its copy"
+    with scenarios {
+  with_files([("t/a/debian/control", untidy), ("b", untidy)], () => {
+    // If a sync fails, the next run finds a tidy file and leaves it alone, so a power loss can
+    // still bring the old bytes back. Those are allowed.
+    scenarios.check_all_or_nothing(each("--write t", "--write b"), second_run_lasts: false)
+  })
+}
+
+test "two runs at once leave the copy, and a check sees one version or the other" with scenarios {
+  with_files([("a", untidy)], () => {
+    scenarios.check_concurrent("--write a", each("--write a", "--diff a"), busy: ["changed"])
+  })
+}
+
+test "an edit that's made while a file is being tidied is kept, up to the last check"
+    with scenarios {
+  edited = "Package: edited\n"
+  refusal = CommandResult {
+    exit_code: 2,
+    stderr: "controlfmt: \"a\": it has changed since it was read\n",
+  }
+
+  var endings = List<(CommandResult, Text?)>()
+  for operation in 1..=20 {
+    with_files([("a", untidy)], () => {
+      (run, _) = sim.pause_at_file_operation(
+        operation,
+        1m,
+        () => run_command("--write a"),
+        _ => scenarios.write_file("a", edited),
+      )
+
+      endings.push((run, read_file("a")))
+    })
+  }
+
+  // No system call renames a file only if it's unchanged, so an edit just before that is lost.
+  endings.dedup()
+  expect endings[..3]
+    == [(CommandResult {}, edited), (refusal, edited), (CommandResult { stdout: "a\n" }, tidy)]
 }

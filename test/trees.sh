@@ -53,3 +53,45 @@ cmp 'ends in a space ' copies/plain/debian/control
 exits 3 --check old
 test "$(wc -l < out)" = 17
 LC_ALL=C grep -qxF "$(printf 'old/latin\351/debian/control')" out
+
+# --write replaces just the files that --check names, with the same bytes, and leaves no other file.
+rm -r tree
+cp -R old tree
+chmod 640 tree/plain/debian/control
+chmod 755 tree/crlf/debian/control
+touch -t 200101010000 tree/tidy/debian/control
+touch -t 200201010000 stamp
+exits 3 --check tree
+mv out checked
+exits 0 --write tree
+cmp checked out
+diff -r copies tree
+exits 0 --check tree
+test "$(stat -c %a tree/plain/debian/control tree/crlf/debian/control | xargs)" = '640 755'
+test tree/tidy/debian/control -ot stamp
+
+# A link that's named stays a link, even if it leads out of a folder that's named too.
+printf "$untidy" > target
+ln -s ../target tree/link
+exits 0 --write tree tree/link
+test -L tree/link
+cmp target copies/plain/debian/control
+
+# A write that stops partway leaves the old file, and no other, and the next file is still written.
+mkdir limited
+{ echo 'Depends: z,b'; seq -f 'F%g: x' 10000; } > limited/large
+cp limited/large large
+printf "$untidy" > limited/small
+(trap '' XFSZ; ulimit -f 8; exits 2 --write limited/large limited/small)
+grep -q '^controlfmt: "limited/large": ' err
+cmp large limited/large
+cmp limited/small copies/plain/debian/control
+test "$(ls -A limited | xargs)" = 'large small'
+
+# A list that couldn't be printed is a failure, and not just an untidy tree.
+if [ -w /dev/full ]; then
+  code=0
+  "$PROGRAM" --check old > /dev/full 2> err || code=$?
+  test "$code" = 2
+  grep -q '^controlfmt: the output is incomplete' err
+fi
