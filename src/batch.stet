@@ -48,10 +48,10 @@ fn print(name: Str, output: [u8], outcome: Outcome) -> Outcome {
 }
 
 // Reads standard input if there's no path.
-fn preview(name: Str, path: Path?, shows_diff: Bool) -> Outcome {
+fn preview(mode: Mode, name: Str, path: Path?) -> Outcome {
   input = io.reader_or_stdin(path).read_all()
   tidied = copy_if_untidy(input) else return :fine
-  output = if shows_diff {
+  output = if mode == :diff {
     names.diff_header(name) + diff.unified(input, tidied, context_lines)
   } else {
     names.line(name)
@@ -69,58 +69,34 @@ fn rewrite(name: Str, path: Path) -> Outcome {
   print(name, names.line(name), :fine)
 }
 
-fn handle(mode: Mode, name: Str, path: Path?) -> Outcome {
-  {
-    match mode {
-      :check => preview(name, path, shows_diff: false)
-      :diff => preview(name, path, shows_diff: true)
-
-      // The command line refuses standard input before it gets here.
-      :write => rewrite(name, path else fail io.Error { path: name, reason: :not_file })
+fn attempt(mode: Mode, found: Found) -> Outcome {
+  name = found.name[..]
+  match found.kind {
+    :file(path) => if mode == :write { rewrite(name, path) } else { preview(mode, name, path) }
+    :standard_input => preview(mode, name, none)  // The command line refuses it for --write.
+    :failure(reason) => report_failure(name, reason)
+    :no_packages => {
+      Log.line("controlfmt: {name}: no debian/control was found in this folder or below it")
+      :failed
     }
-  } catch e {
+  }
+}
+
+fn handle(mode: Mode, found: Found) -> Outcome {
+  attempt(mode, found) catch e {
     match e {
-      io.Error(error) => report_failure(name, error.reason)
+      io.Error(error) => report_failure(found.name, error.reason)
       control.Rejected(rejected) => {
-        problems.report(name, rejected.problems)
+        problems.report(found.name, rejected.problems)
         :mistakes
       }
     }
   }
 }
 
-fn handle_found(mode: Mode, found: Found) -> Outcome {
-  match found.kind {
-    :file(path) => handle(mode, found.name, path)
-    :failure(reason) => report_failure(found.name, reason)
-    :no_packages => {
-      Log.line("controlfmt: {found.name}: no debian/control was found in this folder or below it")
-      :failed
-    }
-  }
-}
-
 // Returns the exit code.
 pub fn run(mode: Mode, paths: [cli.FileOrDash]) -> u8 {
-  if paths.is_empty() { return handle(mode, names.standard_input, none).exit_code }
-
-  var worst = Outcome.fine, seen = Set<Text>(), has_read_stdin = false
-  for given in paths {
-    file = given.file() else {
-      if not has_read_stdin {
-        worst = worse_of(worst, handle(mode, names.standard_input, none))
-      }
-
-      has_read_stdin = true
-      continue
-    }
-
-    for found in search.expand(names.of_path(file.text()), file.path()) {
-      if seen.has(found.name) { continue }
-      seen.add(found.name)
-      worst = worse_of(worst, handle_found(mode, found))
-    }
-  }
-
+  var worst = Outcome.fine
+  for found in search.find_all(paths) { worst = worse_of(worst, handle(mode, found)) }
   worst.exit_code
 }

@@ -303,3 +303,23 @@ test "an edit that's made while a file is being tidied is kept, up to the last c
   expect endings[..3]
     == [(CommandResult {}, edited), (refusal, edited), (CommandResult { stdout: "a\n" }, tidy)]
 }
+
+test "a file that has several names is handled once, under the first" with scenarios {
+  with_files([("t/a/debian/control", untidy)], () => {
+    main_host().run_function(() => file_details.make_symlink("t/a", "link"))
+    paths = "link t t//a t/a/../a/debian/control"
+    stdout = "link/debian/control\n"
+    expect run_command("--check {paths}") == CommandResult { exit_code: 3, stdout }
+    expect run_command("--diff {paths}") == run_command("--diff link")
+    expect run_command("--write {paths}") == CommandResult { stdout }
+  })
+}
+
+test "each hard link is a file of its own, as it is to patch" with scenarios {
+  with_files([("a", untidy)], () => {
+    main_host().run_function(() => file_details.make_hard_link("a", "b"))
+    expect run_command("--check a b") == CommandResult { exit_code: 3, stdout: "a\nb\n" }
+    expect run_command("--write a b") == CommandResult { stdout: "a\nb\n" }
+    expect run_command("--check a b") == CommandResult {}
+  })
+}

@@ -1,4 +1,5 @@
-// Finds the files that a path on the command line stands for.
+// Finds the files that the paths on the command line stand for.
+import cli
 import io
 import system
 import ./names
@@ -9,11 +10,49 @@ pub data Found { name: Text, kind: Kind }
 
 pub type Kind =
   | file(Path)
+  | standard_input
   | failure(system.FsError)  // It couldn't be searched.
   | no_packages              // It's a folder that the user named, and yields no file.
 
+// Returns what the paths stand for, in order, and leaves out whatever comes up again.
+pub fn find_all(paths: [cli.FileOrDash]) -> List<Found> {
+  standard_input = Found { name: names.standard_input, kind: :standard_input }
+  if paths.is_empty() { return [standard_input] }
+
+  var all = List<Found>(), seen = Set<Identity>()
+  for given in paths {
+    candidates: List<Found> = if given.file() is some(file) {
+      expand(names.of_path(file.text()), file.path())
+    } else {
+      [standard_input]
+    }
+
+    for found in candidates {
+      identity = found.identity()
+      if not seen.has(identity) { all.push(found) }
+      seen.add(identity)
+    }
+  }
+
+  all
+}
+
+type Identity = standard_input | real_path(Text) | name(Text)
+
+// One file can have several names. If each were handled, --check would print more of them than
+// --write, and --diff would print the same change twice, which patch can't apply.
+fn Found.identity(self) -> Identity {
+  match @kind {
+    :standard_input => :standard_input
+
+    // A pipe has no real path, and any other failure is reported when the file is read.
+    :file(path) => :real_path(io.real_path(path) catch _ { return :name(@name) })
+    :failure(_) | :no_packages => :name(@name)
+  }
+}
+
 // A path that isn't a folder stands for itself, and reading it will show if it's missing.
-pub fn expand(name: Str, path: Path) -> List<Found> {
+fn expand(name: Str, path: Path) -> List<Found> {
   // A path never passes in silence.
   claim result.size > 0
 

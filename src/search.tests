@@ -15,6 +15,7 @@ fn found_in(path: Path) -> List<Text> {
       found.name
     }
     :failure(reason) => "{found.name} {reason.name}"
+    :standard_input => found.name
     :no_packages => "{found.name} has none"
   })
 }
