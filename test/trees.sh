@@ -95,3 +95,20 @@ if [ -w /dev/full ]; then
   test "$code" = 2
   grep -q '^controlfmt: the output is incomplete' err
 fi
+
+# A team's tree of 2,000 packages.
+seq -f 'team/p%04g/debian' 2000 | xargs mkdir -p
+seq -f 'team/p%04g/debian/control' 2000 > listed
+while read -r name; do printf "$untidy" > "$name"; done < listed
+exits 3 --check team
+cmp listed out
+exits 0 --write team
+cmp listed out
+exits 0 --check team
+
+# A diff of 100,000 stanzas.
+seq -f 'Package: p%g|Depends: z,b|' 100000 | tr '|' '\n' > many
+"$PROGRAM" many > many.tidy
+exits 3 --diff many
+patch -p1 --batch --silent --fuzz=0 < out
+cmp many.tidy many
