@@ -33,12 +33,19 @@ fn report_failure(name: Str, reason: system.FsError) -> Outcome {
 
 // Returns the copy, or none if the file is tidy. All three options go by this, so that they agree.
 fn copy_if_untidy(input: [u8]) -> Text? {
+  claim if control.tidy(input) returns tidied {
+    succeeds and result == if tidied.bytes == input { none } else { some(tidied) }
+  }
+
   tidied = control.tidy(input)
   if tidied.bytes == input { none } else { tidied }
 }
 
 // Prints what there is to say about a file, and returns `outcome` unless that fails.
 fn print(name: Str, output: [u8], outcome: Outcome) -> Outcome {
+  claim (result == outcome and io.printed() == output)
+    or (result == :failed and io.with_stdout failed _)
+
   io.with_stdout(add => add(output)) catch e {
     Log.line("controlfmt: the output is incomplete, at {name}: {e}")
     return :failed
@@ -49,6 +56,32 @@ fn print(name: Str, output: [u8], outcome: Outcome) -> Outcome {
 
 // Reads standard input if there's no path.
 fn preview(mode: Mode, name: Str, path: Path?) -> Outcome {
+  claim before io.reader_or_stdin(from) { from == path }
+  claim if fails io.Error(_) { io.reader_or_stdin failed _ or io.Reader.read_all failed _ }
+  claim if fails { io.printed() == "".bytes }
+  claim if fails control.Rejected { problems: passed_on } {
+    any io.Reader.read_all(_, _) returned input {
+      control.tidy(input) fails control.Rejected { problems: found } and passed_on == found
+    }
+  }
+
+  // A tidy file prints nothing. An untidy one prints its name, or the diff from it to its copy.
+  claim if succeeds {
+    any io.Reader.read_all(_, _) returned input {
+      control.tidy(input) returns tidied
+        and if tidied.bytes == input {
+          result == :fine and io.printed() == "".bytes
+        } else if result == :failed {
+          io.with_stdout failed _
+        } else if mode == :diff {
+          result == :untidy
+            and io.printed() == names.diff_header(name) + diff.unified(input, tidied, 3)
+        } else {
+          result == :untidy and io.printed() == names.line(name)
+        }
+    }
+  }
+
   input = io.reader_or_stdin(path).read_all()
   tidied = copy_if_untidy(input) else return :fine
   output = if mode == :diff {
@@ -61,6 +94,40 @@ fn preview(mode: Mode, name: Str, path: Path?) -> Outcome {
 }
 
 fn rewrite(name: Str, path: Path) -> Outcome {
+  claim before file_changes.snapshot(from, _) { from == path }
+  claim file_changes.snapshot.calls.size == 1
+  claim if fails { io.printed() == "".bytes }
+
+  // Unless it fails, the file was tidy, or else it has been replaced and its name printed.
+  claim if succeeds {
+    any file_changes.snapshot(_, _) returned original {
+      original.bytes is some(input)
+        and control.tidy(input) returns tidied
+        and if tidied.bytes == input {
+          result == :fine and io.printed() == "".bytes
+        } else {
+          file_changes.Snapshot.replace_if_unchanged returned _
+            and ((result == :fine and io.printed() == names.line(name))
+              or (result == :failed and io.with_stdout failed _))
+        }
+    }
+  }
+
+  // A file is only refused for its mistakes, or because it couldn't be read or written.
+  claim if fails control.Rejected { problems: passed_on } {
+    any file_changes.snapshot(_, _) returned original {
+      original.bytes is some(input)
+        and control.tidy(input) fails control.Rejected { problems: found }
+        and passed_on == found
+    }
+  }
+
+  claim if fails io.Error(_) {
+    file_changes.snapshot failed _
+      or file_changes.Snapshot.replace_if_unchanged failed _
+      or any file_changes.snapshot(_, _) returned original { original.bytes is none }
+  }
+
   // A plain save would lose an edit that was made since the file was read.
   original = file_changes.snapshot(path)
   input = original.bytes else fail io.error(path, :missing)
@@ -69,7 +136,25 @@ fn rewrite(name: Str, path: Path) -> Outcome {
   print(name, names.line(name), :fine)
 }
 
+// Fails if the file has mistakes, or can't be read or written.
 fn attempt(mode: Mode, found: Found) -> Outcome {
+  claim if found.kind is :file(path) {
+    if mode == :write {
+      rewrite(found.name, path) called
+    } else {
+      preview(mode, found.name, path) called
+    }
+  }
+
+  claim if found.kind is :standard_input { preview(mode, found.name, none) called }
+  claim if found.kind is :failure(_) | :no_packages { succeeds and result == :failed }
+  claim after rewrite(_, _) returned outcome { succeeds and result == outcome }
+  claim after preview(_, _, _) returned outcome { succeeds and result == outcome }
+  claim if rewrite failed io.Error(_) or preview failed io.Error(_) { fails io.Error(_) }
+  claim if rewrite failed control.Rejected(_) or preview failed control.Rejected(_) {
+    fails control.Rejected(_)
+  }
+
   name = found.name[..]
   match found.kind {
     :file(path) => if mode == :write { rewrite(name, path) } else { preview(mode, name, path) }
@@ -83,6 +168,13 @@ fn attempt(mode: Mode, found: Found) -> Outcome {
 }
 
 fn handle(mode: Mode, found: Found) -> Outcome {
+  claim attempt(mode, found) called
+  claim after attempt(_, _) returned outcome { result == outcome }
+  claim if attempt failed io.Error(_) { result == :failed }
+  claim after attempt(_, _) failed control.Rejected { problems: all } {
+    result == :mistakes and problems.report(found.name, all) called
+  }
+
   attempt(mode, found) catch e {
     match e {
       io.Error(error) => report_failure(found.name, error.reason)
@@ -96,7 +188,32 @@ fn handle(mode: Mode, found: Found) -> Outcome {
 
 // Returns the exit code.
 pub fn run(mode: Mode, paths: [cli.FileOrDash]) -> u8 {
+  // Everything that's found is handled, whatever became of the rest.
+  claim any search.find_all(given) returned all {
+    given == paths
+      and handle.calls.size == all.size
+      and every found in all { handle(mode, found) called }
+  }
+
+  claim result
+    == if handle returned :failed {
+      2
+    } else if handle returned :mistakes {
+      1
+    } else if handle returned :untidy {
+      3
+    } else {
+      0
+    }
+
   var worst = Outcome.fine
-  for found in search.find_all(paths) { worst = worse_of(worst, handle(mode, found)) }
+  to_handle = search.find_all(paths)
+  for index, found in to_handle {
+    invariant handle.calls.size == index
+    invariant every done in to_handle[..index] { handle(mode, done) called }
+
+    worst = worse_of(worst, handle(mode, found))
+  }
+
   worst.exit_code
 }

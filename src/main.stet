@@ -27,6 +27,8 @@ data Options {
 Options is cli.Cli { files as "FILE" }
 
 fn Options.mode(self) -> batch.Mode? {
+  claim (result == :check) == @check and (result == :diff) == @diff and (result == :write) == @write
+
   if @check { :check } else if @diff { :diff } else if @write { :write } else { none }
 }
 
@@ -110,6 +112,17 @@ fn main() -> u8 {
   claim never uses files except [files.read, file_changes.Snapshot.replace_if_unchanged]
   claim before file_changes.Snapshot.replace_if_unchanged(_, _, _, _) {
     any cli.read<Options>(_) returned options { options.write }
+  }
+
+  // What replaces a file is the copy of what was read from it, and a tidy file is never written.
+  claim before file_changes.Snapshot.replace_if_unchanged(original, path, contents, _) {
+    last file_changes.snapshot(from, _) returned seen
+      and from == path
+      and identical(seen, original)
+      and original.bytes is some(input)
+      and control.tidy(input) returns tidied
+      and contents == tidied.bytes
+      and contents != input
   }
 
   options = cli.read<Options>("controlfmt") catch e { return cli.report(e) }
