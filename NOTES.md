@@ -45,8 +45,10 @@
 - A repeated dependency is kept, and a folded list has no comma after its last group.
 - A comment in the middle of a group goes above it. One that no group follows stays below the list.
 - The message for a forbidden continuation line quotes at most 80 bytes of the field's name.
-- With an option, a file that comes up again under another name, as through a symbolic link, is
-  handled only the first time too, or its diff would be applied twice. Hard links count as separate
-  files, and `--write` parts them.
+- Two names are the same file if they have the same real path. Hard links count as separate files,
+  and `--write` parts them.
 - Only a regular file counts as a folder's debian/control.
-- `--write` leaves a file alone, and fails for it, if it finds that the file changed after it was read.
+- `--write` leaves a file alone, and fails for it, if it was edited after it was read. An edit in
+  the instant between that check and the rename is lost.
+- If output can't be printed, that's a failure for each file that had some, and `--write` goes on.
+  A closed pipe ends the run with 141, as it does with no option.

@@ -1,7 +1,8 @@
 # controlfmt
 
 Checks a Debian control file, and prints either a copy with its dependency lists tidied or the
-mistakes with their line numbers. It never changes the file.
+mistakes with their line numbers. It can also check, preview or rewrite whole trees of packages.
+Only `--write` ever changes a file.
 
     stet build                    # writes tmp/main
     tmp/main example/control      # prints what's in example/control.tidy
@@ -15,9 +16,70 @@ With no file, or with `-`, it reads standard input:
     <stdin>:2: Package must fit on one line, so it can't be continued
     <stdin>:3: expected ',' or '|', but found 'd'
 
-It exits with 0 for a copy, 1 for mistakes, and 2 for a wrong command line or a failed read or
-write. To replace a file, write the copy under another name and then move it, since `> control`
-would empty the file before it's read.
+With no option it takes one file at most, and no folder. To replace a file, use `--write`, since
+`> control` would empty the file before it's read.
+
+## Checking and rewriting trees
+A file is *untidy* if it's accepted and its copy differs from it in any byte. Give one of these
+options, and any number of paths. A tidy file prints nothing.
+
+| Option | For each untidy file |
+|-|-|
+| `--check` | Prints its name on a line. |
+| `--diff` | Prints a unified diff, headed `--- a/NAME` and `+++ b/NAME`, with three lines of context. |
+| `--write` | Replaces it with its copy, and then prints its name. |
+
+    tmp/main --diff team > tidy.patch    # look it over, and then: patch -p1 < tidy.patch
+    tmp/main --write team                # or make the same changes directly
+
+In CI, with the program installed as `controlfmt`, this step fails unless it finds a package and all
+of them are valid and tidy. `--diff` in its place also shows what to change.
+
+    controlfmt --check .
+
+### Paths
+They're handled in the order given.
+- A folder that has a debian/control stands for that file alone, since any deeper ones are
+  upstream's test data.
+- Any other folder stands for whatever its subfolders stand for, in byte order of their names. The
+  search skips folders whose names begin with a dot, and follows no symbolic link, not even one
+  called debian or control.
+- A folder that you name and that yields no file is a failure.
+- A file's name, in messages too, is the path as given, joined by one slash to what was found below
+  it, with any leading `./` dropped. So `.` gives `debian/control`. A file that comes up again is
+  handled only the first time, even under another name.
+- With no path, or `-`, `--check` and `--diff` read standard input, named `<stdin>`. For `--write`
+  either is a wrong command line, and nothing is written.
+
+Each file stands alone. One with mistakes gets its messages on standard error, and isn't changed. A
+file that can't be read or written, or a folder that can't be searched, gets a message that names
+it. Either way, the rest are still handled.
+
+A name that has a line feed is listed in quotes, as git does it. In a diff's header, a name that has
+a space is followed by a tab, and one that has a control character or ends in a space is quoted, so
+that `patch` can read it. `patch` only takes names below the current folder, and refuses one that
+has `..` in it or is itself a symbolic link.
+
+### Writing
+A file holds either its old bytes or its whole copy, even if the disk fills or the run is killed.
+The copy is written beside it and renamed, so you need to be allowed to write both the file and its
+folder.
+- A tidy file isn't written at all, so it keeps its modification time.
+- A rewritten file keeps its permissions, apart from the set-ID and sticky bits. If it was someone
+  else's, it becomes yours, unless you're root.
+- A symbolic link that you name is followed, and stays a link.
+- A run that ends by itself leaves no other file behind. A killed one may leave a hidden file, which
+  the next rewrite of that file removes.
+
+## Exit codes
+The first of these that applies:
+
+| Code | When |
+|-|-|
+| 2 | The command line is wrong, a read, write or search failed, or a named folder yields no file. |
+| 1 | A file has mistakes. |
+| 3 | `--check` or `--diff` found an untidy file. |
+| 0 | Otherwise. |
 
 ## What it tidies
 - Dependency lists are sorted by their bytes, with `${variables}` last. A group of alternatives is
@@ -53,6 +115,8 @@ versions, `[architectures]` and `<profiles>`.
   debian/tests/control.
 - A variable that stands for punctuation, as in `foo ${version-limit}`, or that's inside another
   variable. Both are reported.
+- A dependency that has lost its indentation, if it has a colon. An unindented `python3:any,` is
+  read as a field named python3, as dpkg reads it, and isn't reported.
 
 ## What's proved, and what's tested
 Proved, for every input that fits in memory (it holds the whole file):
@@ -69,10 +133,17 @@ Proved, for every input that fits in memory (it holds the whole file):
 - A file is accepted just when it has a field and passes the checks above. Which words count as a
   package name, a version, an architecture or a profile is only tested, since the claims ask the
   code.
-- An accepted file's whole copy goes to standard output, and nothing else does, unless writing
-  fails, which exits with 2. A refused file gets no copy, exits with 1, and has a line printed for
-  each mistake that was found, in the order of their lines. There's always at least one.
-- No file is changed, no input makes it panic, and tidying always ends.
+- With no option, an accepted file's whole copy goes to standard output, and nothing else does,
+  unless writing fails, which exits with 2. A refused file gets no copy, exits with 1, and has a
+  line printed for each mistake that was found, in the order of their lines. There's always at least
+  one.
+- **Only `--write` changes a file,** and only by asking the standard library to replace it with the
+  copy of what was read from it. A tidy file, or one with mistakes, is never written.
+- **The options agree on which files are untidy.** Unless reading, writing or printing fails, each
+  untidy file, and no other, gets its name or the diff to its copy printed, or is replaced.
+- Every file that was found is handled, whatever becomes of the others, and the exit code goes by
+  how they ended, in the order above.
+- No input makes it panic, and tidying always ends.
 
 The proofs stop at these, which are only tested:
 - That *all* of a refused file's other mistakes are found, and on the right lines: bad bytes,
@@ -81,14 +152,19 @@ The proofs stop at these, which are only tested:
 - That the claims read the format as Debian does, and so that dpkg accepts a copy. They go by
   `src/format.stet` for what a file means, `src/grammar.stet` for which are valid, and
   `src/layout.stet` for what a copy looks like.
+- Which files a path stands for, in what order and under what names, and how a name is printed.
+- That a replacement is all or nothing, keeps permissions and links, and leaves no other file.
+- That `patch` applies a diff. The diff library proves that its hunks lead to the copy.
 - Parsing the command line, and the time and memory that a large file takes.
 
 The tests use examples, a model on generated files of every kind, and damaged files, whose meaning a
 separate reader compares before and after. Scripts check that dpkg's own parser reads the same
 meaning before and after, that dpkg-deb builds the same package, that the files which dpkg writes
-for a sample package are accepted, and that large files work. No rule is left to a check at run
-time.
+for a sample package are accepted, and that large files work. The options are compared with a model
+on generated trees, and `--write` meets a simulated kill, power loss, failing disk, editor or second
+run at each of its file operations. A script applies diffs with the real `patch`. No rule is left to
+a check at run time.
 
-To read the claims, start with `tidy` in `src/control.stet`, `src/promises.stet` and
-`src/main.stet`. The lemmas are in `src/proofs/`. A change to a rule or to the layout has to be made
-both in the code and in whichever of the three files above describes it.
+To read the claims, start with `tidy` in `src/control.stet`, `src/promises.stet`, `src/main.stet`
+and `src/batch.stet`. The lemmas are in `src/proofs/`. A change to a rule or to the layout has to be
+made both in the code and in whichever of the three files above describes it.

@@ -12,10 +12,37 @@ import ./names
 import ./problems
 
 // Checks a Debian control file, and prints a copy with its dependency lists tidied.
+//
+// With no option it takes one file at most, and no folder. With none, or -, it reads standard
+// input. With one of --check, --diff and --write it takes any number of files and folders, in
+// order. A file is untidy if it's accepted and its copy differs in any byte. A tidy one prints
+// nothing.
+//
+// Paths:
+// - A folder that has a debian/control stands for that file alone. Any other stands for what its
+//   subfolders do, in byte order. The search skips names that begin with a dot, and follows no
+//   symbolic link. A folder that you name and that yields no file is a failure.
+// - A file is named by the path as given and what was found below it, with no leading ./
+// - A file that comes up again is handled only the first time.
+// - With no path, or -, --check and --diff read standard input, named <stdin>. --write refuses
+//   that.
+// - A file with mistakes, or that can't be read or written, gets messages on standard error, as
+//   does a folder that can't be searched. The rest are still handled.
+//
+// Only --write changes a file. It then holds its old bytes or its whole copy, even if the disk
+// fills or the run is killed, and keeps its permissions. A tidy file isn't written. A symbolic link
+// that you name is followed, and stays a link. A run that ends by itself leaves no other file
+// behind.
+//
+// Exit code: 2 for a wrong command line or a failure, else 1 if a file has mistakes, else 3 if
+// --check or --diff found an untidy file, else 0.
+//
+// In CI, this fails unless every package below the current folder is tidy: controlfmt --check .
+//
 data Options {
   files: List<cli.FileOrDash>,  // a control file, or with an option, any files and folders
   check: Bool,                  // print the name of each untidy file
-  diff: Bool,                   // print a unified diff for each untidy file
+  diff: Bool,                   // print a unified diff for each untidy file, for patch -p1
   write: Bool,                  // replace each untidy file with its copy, and print its name
 }
   where [check, diff, write].count(is_given => is_given) <= 1,

@@ -404,3 +404,10 @@ test "the three options agree with a model on any tree" (
     }
   })
 }
+
+test "the help covers the options, the exit codes and CI" with scenarios {
+  with_files([], () => {
+    help = run_command("--help").stdout
+    expect help.contains(each("--diff", "--write", "debian/control", "Exit code", "--check ."))
+  })
+}
