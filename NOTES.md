@@ -1,12 +1,13 @@
 # Notes
 
 ## Open questions
-- **What should `--diff` call a symbolic link that I name?** It has the link's name, as the ticket
-  says, but `patch` refuses to change a file through a link. The name of the file that it leads to
-  would apply, and wouldn't match `--check`. A link to a folder is fine if it stays below the
-  current one.
-- **Is a folder a package if its debian or debian/control is a symbolic link?** The search follows
-  neither, so it says no, and goes on into the subfolders, where it may find upstream's test data.
+- **Should `--tall` say so when it can't be applied?** The ticket makes no exception, but dpkg-deb
+  refuses a tall list, both for its empty first line and for its last comma, and rule 7 outranks the
+  ticket. So a binary package's control file gets the same copy as without `--tall`, and a list such
+  as `XB-Depends`, whose lines dpkg copies into a built file, stays as it's written. Neither gets a
+  message, and `--check --tall` passes them.
+- **Should `--tall` apply to a .dsc?** It does, as to any file whose first stanza has no Package,
+  since dpkg-source reads it just as well. But Policy 7.1 only lets a debian/control fold its lists.
 
 ## Rules that must always hold
 1. A continuation line where none is allowed is always reported, with its line number.
@@ -20,6 +21,9 @@
    for it, even if the disk fills or the run is killed.
 9. `--check` names just the files that `--write` would replace, and applying `--diff` gives the same
    bytes. After a `--write` that exits with 0, `--check` on the same paths exits with 0.
+   With `--tall`, rules 5, 8 and 9 hold of the tall copy, when each command is given it.
+10. Comments aside, adding a group to a list that `--tall` lays out adds one line to the copy, and
+    changes no other.
 
 ## Other rules that a user would notice
 - A dependency list may be folded in any kind of control file, though Policy 7.1 allows it only in a
@@ -36,18 +40,22 @@
 - Field names are matched whatever their capitals, and keep their spelling.
 - `XS-`, `XB-` or `XC-` before a known field's name gets that field's checks. A plain `X-` doesn't.
 - A file counts as a debian/control if its first stanza has a Source, and no Package or Format.
+- A file counts as a binary package's if its first stanza has a Package, even if it lacks other
+  fields that dpkg-deb needs, or has more stanzas.
 - In a dependency, a package name may have capitals or be one character long, as dpkg allows.
 - A version has to start with a digit or a variable.
 - The obsolete operators `<` and `>` are reported and not rewritten, since they're often a slip.
 - `<a><b>` is reported and not given its space, since dpkg reads it as one profile.
 - Architectures in one pair of brackets are all negated, or none is.
 - Only the first mistake between two commas is reported.
-- A repeated dependency is kept, and a folded list has no comma after its last group.
+- A repeated dependency is kept, and only a tall list has a comma after its last group.
 - A comment in the middle of a group goes above it. One that no group follows stays below the list.
 - The message for a forbidden continuation line quotes at most 80 bytes of the field's name.
 - Two names are the same file if they have the same real path. Hard links count as separate files,
   and `--write` parts them.
-- Only a regular file counts as a folder's debian/control.
+- Only a regular file counts as a folder's debian/control. A folder whose debian or debian/control
+  is a symbolic link isn't a package, and the search goes on below it.
+- A diff for a symbolic link that I name keeps the link's name, though `patch` refuses it.
 - `--write` leaves a file alone, and fails for it, if it was edited after it was read. An edit in
   the instant between that check and the rename is lost.
 - If output can't be printed, that's a failure for each file that had some, and `--write` goes on.
