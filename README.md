@@ -42,8 +42,9 @@ They're handled in the order given.
 - A folder that has a debian/control stands for that file alone, since any deeper ones are
   upstream's test data.
 - Any other folder stands for whatever its subfolders stand for, in byte order of their names. The
-  search skips folders whose names begin with a dot, and follows no symbolic link, not even one
-  called debian or control.
+  search skips folders whose names begin with a dot, and follows no symbolic link.
+- So a folder whose debian or debian/control is a link isn't a package. The search goes on below it,
+  where it may find upstream's test data.
 - A folder that you name and that yields no file is a failure.
 - A file's name, in messages too, is the path as given, joined by one slash to what was found below
   it, with any leading `./` dropped. So `.` gives `debian/control`. A file that comes up again is
@@ -58,7 +59,8 @@ it. Either way, the rest are still handled.
 A name that has a line feed is listed in quotes, as git does it. In a diff's header, a name that has
 a space is followed by a tab, and one that has a control character or ends in a space is quoted, so
 that `patch` can read it. `patch` only takes names below the current folder, and refuses one that
-has `..` in it or is itself a symbolic link.
+has `..` in it. A diff for a symbolic link that you name keeps the link's name, though `patch`
+refuses that too, so use `--write` or name the file that it leads to.
 
 ### Writing
 A file holds either its old bytes or its whole copy, even if the disk fills or the run is killed.

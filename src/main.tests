@@ -315,6 +315,15 @@ test "a file that has several names is handled once, under the first" with scena
   })
 }
 
+test "a diff for a link that's named keeps the link's name" with scenarios {
+  with_files([("a", untidy)], () => {
+    main_host().run_function(() => file_details.make_symlink("a", "link"))
+    stdout = "--- a/link\n+++ b/link\n@@ -1,2 +1,2 @@\n Package: a\n"
+      + "-Depends: z|y,b\n+Depends: b, z | y\n"
+    expect run_command("--diff link") == CommandResult { exit_code: 3, stdout }
+  })
+}
+
 test "each hard link is a file of its own, as it is to patch" with scenarios {
   with_files([("a", untidy)], () => {
     main_host().run_function(() => file_details.make_hard_link("a", "b"))

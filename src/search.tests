@@ -55,6 +55,14 @@ test "a link is only followed if it's named" {
   expect found_in("t/c") == ["t/c/debian/control"]
 }
 
+test "the search goes on below a folder whose debian or control is a link" {
+  add_packages(["real", "t/a/upstream", "t/b/upstream"])
+  io.make_folders("t/a/debian")
+  file_details.make_symlink("../../../real/debian/control", "t/a/debian/control")
+  file_details.make_symlink("../../real/debian", "t/b/debian")
+  expect found_in("t") == ["t/a/upstream/debian/control", "t/b/upstream/debian/control"]
+}
+
 test "a file called debian or a folder called control doesn't make a package" {
   add_packages(["t/a/x", "t/b/debian/control/y"])
   Fs.files["t/a/debian"] = []
