@@ -1,6 +1,6 @@
 // Turns a control file's bytes into a tidied copy, or into a list of all that's wrong with it.
 import ./continuations
-import ./dependencies
+import ./dependencies { Folding }
 import ./fields
 import ./format
 import ./grammar
@@ -12,7 +12,10 @@ import ./stanzas { Field, Stanza }
 // The problems are in the order of their lines.
 pub data Rejected { problems: List<Problem> }
 
-pub fn tidy(input: [u8]) -> Text {
+// The layout that's asked for, which is tall with --tall.
+pub type Style = compact | tall
+
+pub fn tidy(input: [u8], style: Style = :compact) -> Text {
   // A file that has a forbidden continuation line is rejected, and that line is named.
   spec source_lines = format.read_lines(input.utf8_lossy())
   claim every index in 0..source_lines.size {
@@ -35,14 +38,14 @@ pub fn tidy(input: [u8]) -> Text {
   }
 
   // promises.stet proves what follows from this.
-  claim if succeeds { result == layout.tidied(input) }
+  claim if succeeds { result == layout.tidied(input, style) }
   claim terminates
 
   text = input.utf8_lossy()
   all_lines = lines.split(text)
   var found =
     lines.check_encoding(input) + lines.check_syntax(all_lines) + continuations.check(all_lines)
-  output = tidy_stanzas(stanzas.group(all_lines), edit found)
+  output = tidy_stanzas(stanzas.group(all_lines), style, edit found)
 
   if found.is_empty() and not all_lines.any(line => line is :field(_, _)) {
     found.push(Problem { line: 1, reason: :no_fields })
@@ -55,19 +58,24 @@ pub fn tidy(input: [u8]) -> Text {
   output
 }
 
-// Says whether this is a source package's debian/control. A .dsc or a .changes starts with a Source
-// too, but has a Format.
-fn is_source_control(all_stanzas: [Stanza]) -> Bool {
-  claim result == layout.is_source_control(all_stanzas.map(stanza => stanza.meaning()))
+fn choose_folding(all_stanzas: [Stanza], style: Style) -> Folding {
+  claim result == layout.folding_of(all_stanzas.map(stanza => stanza.meaning()), style)
 
-  first = all_stanzas.first_where(stanza => not stanza.fields.is_empty()) else return false
-  first.has_field("Source") and not first.has_field("Package") and not first.has_field("Format")
+  first = all_stanzas.first_where(stanza => not stanza.fields.is_empty()) else Stanza {}
+
+  // dpkg-deb reads a binary package's control file, and refuses our folding in either style.
+  if first.has_field("Package") { return :one_line }
+  if style == :tall { return :tall }
+
+  // Policy 7.1 only lets a debian/control fold its lists. A .dsc or a .changes starts with a Source
+  // too, but has a Format.
+  if first.has_field("Source") and not first.has_field("Format") { :if_too_wide } else { :one_line }
 }
 
 // The result is only complete if nothing was added to `found`.
-fn tidy_stanzas(all_stanzas: [Stanza], edit found: List<Problem>) -> Text {
+fn tidy_stanzas(all_stanzas: [Stanza], style: Style, edit found: List<Problem>) -> Text {
   spec is_in_line_order = every stanza in all_stanzas { stanza.is_in_line_order() }
-  spec tidied = layout.tidied_stanzas(all_stanzas.map(stanza => stanza.meaning()))
+  spec tidied = layout.tidied_stanzas(all_stanzas.map(stanza => stanza.meaning()), style)
   claim (old found).is_prefix_of(found)
   claim if is_in_line_order {
     (found.size == old found.size)
@@ -76,7 +84,7 @@ fn tidy_stanzas(all_stanzas: [Stanza], edit found: List<Problem>) -> Text {
 
   claim if found.size == old found.size { result == layout.written(layout.file_lines(tidied)) }
 
-  is_source = is_source_control(all_stanzas)
+  folding = choose_folding(all_stanzas, style)
   var output = ""
   for index, stanza in all_stanzas {
     invariant (old found).is_prefix_of(found)
@@ -90,14 +98,14 @@ fn tidy_stanzas(all_stanzas: [Stanza], edit found: List<Problem>) -> Text {
     }
 
     if index > 0 { output.add("\n") }
-    add_stanza(edit output, stanza, is_source, edit found)
+    add_stanza(edit output, stanza, folding, edit found)
   }
 
   output
 }
 
-fn add_stanza(edit output: Text, stanza: Stanza, is_source: Bool, edit found: List<Problem>) {
-  spec tidied = layout.tidied_stanza(stanza.meaning(), is_source)
+fn add_stanza(edit output: Text, stanza: Stanza, folding: Folding, edit found: List<Problem>) {
+  spec tidied = layout.tidied_stanza(stanza.meaning(), folding)
   claim (old found).is_prefix_of(found)
   claim if stanza.is_in_line_order() {
     (found.size == old found.size) == grammar.is_valid_stanza(stanza.meaning())
@@ -129,7 +137,7 @@ fn add_stanza(edit output: Text, stanza: Stanza, is_source: Bool, edit found: Li
         )
     }
 
-    field_lines = tidy_field(field, is_source, edit found)
+    field_lines = tidy_field(field, folding, edit found)
     spec above = output
     for at, line in field_lines {
       invariant if found.size == old found.size {
@@ -141,20 +149,18 @@ fn add_stanza(edit output: Text, stanza: Stanza, is_source: Bool, edit found: Li
   }
 }
 
-fn tidy_field(field: Field, is_source: Bool, edit found: List<Problem>) -> List<Text> {
+fn tidy_field(field: Field, folding: Folding, edit found: List<Problem>) -> List<Text> {
   claim (old found).is_prefix_of(found)
   claim (found.size == old found.size) == grammar.is_valid_field(field.meaning())
   claim if found.size == old found.size {
-    stanzas.spells(result, layout.field_lines(layout.tidied_field(field.meaning(), is_source)))
+    stanzas.spells(result, layout.field_lines(layout.tidied_field(field.meaning(), folding)))
   }
 
   match fields.kind_of(field.name) {
     :relationship(kind) => {
       var list = dependencies.parse(field, kind, edit found)
       list.sort()
-
-      // Policy 7.1 only lets a debian/control fold these lists, and dpkg-deb refuses our folding.
-      list.lines(field.name, may_fold: is_source)
+      list.lines(field.name, folding)
     }
     :copied_list(kind) => {
       _ = dependencies.parse(field, kind, edit found)

@@ -170,9 +170,9 @@ test "a list of conflicts or the like can have a range of versions" {
 }
 
 // Also checks that the result is left alone by a second run.
-fn tidied(input: Str) -> Text {
-  once = tidy(input)
-  expect tidy(once) == once
+fn tidied(input: Str, style: Style = :compact) -> Text {
+  once = tidy(input, style)
+  expect tidy(once, style) == once
   once
 }
 
@@ -234,4 +234,32 @@ test "a comment among alternatives goes above them all" {
 
 test "a comment that no dependency follows stays below the list" {
   expect tidied("Depends: b, a\n# c\n ,\n# d\nX: y\n") == "Depends: a, b\n# c\n# d\nX: y\n"
+}
+
+test "a tall list has a line and a comma for each group, however short it is" {
+  above = each("Source: s\n\nPackage: p\n", "# c\n\nSource: s\n", "Format: 1.0\nSource: s\n", "")
+  expect tidied("{above}Depends: libc6(>=2.36),foo|bar\nSuggests: a\n", :tall)
+    == "{above}Depends:\n foo | bar,\n libc6 (>= 2.36),\nSuggests:\n a,\n"
+}
+
+test "an empty list is just its name, even if it's tall" {
+  expect tidied("Source: s\nBuild-Depends:{each("", " ,", "\n ,,")}\n# c\n", :tall)
+    == "Source: s\nBuild-Depends:\n# c\n"
+}
+
+test "a tall list's comments go where any list's do" {
+  expect tidied("Source: s\nBuild-Depends: z,\n# why\n y |\n# or\n x\n# below\n", :tall)
+    == "Source: s\nBuild-Depends:\n# why\n# or\n y | x,\n z,\n# below\n"
+}
+
+// dpkg-deb refuses both the empty first line and the last comma.
+test "a binary package's lists are never tall" {
+  above = each("Package: p\n", "Source: s\nPACKAGE: p\n", "# c\n\nPackage: p\n")
+  expect tidied("{above}Depends:\n z,\n a,\n", :tall) == "{above}Depends: a, z\n"
+  expect tidied("Depends: z, a\nPackage: p\n", :tall) == "Depends: a, z\nPackage: p\n"
+}
+
+test "nor is a list that dpkg copies into a built file" {
+  expect tidied("Source: s\n\nPackage: p\nXB-Depends: z,a\nBreaks: b\n", :tall)
+    == "Source: s\n\nPackage: p\nXB-Depends: z,a\nBreaks:\n b,\n"
 }

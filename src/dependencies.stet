@@ -14,6 +14,9 @@ import ./words
 
 const max_width = 79
 
+// How a file's lists are broken into lines. A tall list has a line and a comma for every group.
+pub type Folding = one_line | if_too_wide | tall
+
 pub data DependencyList {
   groups: List<Group>,
   comments_below: List<Str>,  // Those that no dependency follows.
@@ -164,37 +167,37 @@ pub fn DependencyList.sort(edit self) {
   }
 }
 
-// A list that's too wide gets a line for each group, if it may be folded. So does one that has
-// comments among its groups, which was folded already.
-pub fn DependencyList.lines(self, name: Str, may_fold: Bool) -> List<Text> {
+// A list that has comments among its groups was folded already, so it stays folded in any file.
+pub fn DependencyList.lines(self, name: Str, folding: Folding) -> List<Text> {
   claim if @is_well_formed() {
-    stanzas.spells(result, layout.field_lines(layout.list_field(name, @meaning(), may_fold)))
+    stanzas.spells(result, layout.field_lines(layout.list_field(name, @meaning(), folding)))
   }
 
   one_line = stanzas.first_line(name, @groups.map(group => group.text()).join(", "))
   has_comments = @groups.any(group => not group.comments.is_empty())
-  must_fold = has_comments or (may_fold and one_line.size > max_width)
+  is_tall = folding == :tall
+  must_fold = is_tall or has_comments or (folding == :if_too_wide and one_line.size > max_width)
 
-  var output: List<Text> = if must_fold { @folded_lines(name) } else { [one_line] }
+  var output: List<Text> = if must_fold { @folded_lines(name, is_tall) } else { [one_line] }
   for comment in @comments_below { output.push(comment) }
   output
 }
 
-// The last group gets no comma, since only a debian/control may have one there.
-fn DependencyList.folded_lines(self, name: Str) -> List<Text> {
+// The last group only gets a comma on request, since dpkg-deb refuses one there.
+fn DependencyList.folded_lines(self, name: Str, has_last_comma: Bool) -> List<Text> {
   spec first = format.Line.field(name.bytes, "")
   claim if @is_well_formed() {
-    stanzas.spells(result, [first] + layout.folded(@meaning().groups, @groups.size))
+    stanzas.spells(result, [first] + layout.folded(@meaning().groups, @groups.size, has_last_comma))
   }
 
   var output: List<Text> = [stanzas.first_line(name, "")]
   for index, group in @groups {
     invariant if @is_well_formed() {
-      stanzas.spells(output, [first] + layout.folded(@meaning().groups, index))
+      stanzas.spells(output, [first] + layout.folded(@meaning().groups, index, has_last_comma))
     }
 
     for comment in group.comments { output.push(comment) }
-    comma = if index < @groups.size - 1 { "," } else { "" }
+    comma = if has_last_comma or index < @groups.size - 1 { "," } else { "" }
     output.push(" {group.text()}{comma}")
   }
 

@@ -1,4 +1,6 @@
 // How a tidied copy is laid out, written for the claims. Like format.stet, it isn't built.
+import ./control { Style }
+import ./dependencies { Folding }
 import ./format { DependencyList, Field, Group, Line, Stanza }
 
 // ## Groups
@@ -55,21 +57,24 @@ pub spec fn on_one_line(groups: [Group]) -> [u8] {
 }
 
 // The lines for the first `count` groups of a folded list.
-pub spec fn folded(groups: [Group], count: Int) -> [Line] {
+pub spec fn folded(groups: [Group], count: Int, has_last_comma: Bool) -> [Line] {
   require 0 <= count <= groups.size
   decreases count
 
   if count == 0 { return [] }
   group = groups[count - 1]
-  text = " " + spaced(group.tokens) + if count < groups.size { "," } else { "" }
-  folded(groups, count - 1) + comment_lines(group.comments) + [Line.continuation(text)]
+  text = " " + spaced(group.tokens) + if has_last_comma or count < groups.size { "," } else { "" }
+  folded(groups, count - 1, has_last_comma)
+    + comment_lines(group.comments)
+    + [Line.continuation(text)]
 }
 
-pub spec fn list_field(name: [u8], list: DependencyList, may_fold: Bool) -> Field {
+pub spec fn list_field(name: [u8], list: DependencyList, folding: Folding) -> Field {
   is_too_wide = line_text(:field(name, on_one_line(list.groups))).size > 79
   below = comment_lines(list.comments_below)
-  if (may_fold and is_too_wide) or any group in list.groups { group.comments.size > 0 } {
-    Field { name, value: "", rest: folded(list.groups, list.groups.size) + below }
+  has_comments = any group in list.groups { group.comments.size > 0 }
+  if folding == :tall or (folding == :if_too_wide and is_too_wide) or has_comments {
+    Field { name, value: "", rest: folded(list.groups, list.groups.size, folding == :tall) + below }
   } else {
     Field { name, value: on_one_line(list.groups), rest: below }
   }
@@ -77,13 +82,13 @@ pub spec fn list_field(name: [u8], list: DependencyList, may_fold: Bool) -> Fiel
 
 // ## Files
 
-pub spec fn tidied_field(field: Field, is_source: Bool) -> Field {
+pub spec fn tidied_field(field: Field, folding: Folding) -> Field {
   if not format.is_tidied_list(field.name) { return field }
-  list_field(field.name, sorted(format.read_list(field)), may_fold: is_source)
+  list_field(field.name, sorted(format.read_list(field)), folding)
 }
 
-pub spec fn tidied_stanza(stanza: Stanza, is_source: Bool) -> Stanza {
-  Stanza { ..stanza, fields: stanza.fields.map(field => tidied_field(field, is_source)) }
+pub spec fn tidied_stanza(stanza: Stanza, folding: Folding) -> Stanza {
+  Stanza { ..stanza, fields: stanza.fields.map(field => tidied_field(field, folding)) }
 }
 
 pub spec fn is_source_control(stanzas: [Stanza]) -> Bool {
@@ -91,8 +96,21 @@ pub spec fn is_source_control(stanzas: [Stanza]) -> Bool {
   first.has_field("source") and not first.has_field("package") and not first.has_field("format")
 }
 
-pub spec fn tidied_stanzas(stanzas: [Stanza]) -> [Stanza] {
-  stanzas.map(stanza => tidied_stanza(stanza, is_source_control(stanzas)))
+// Says whether this could be the control file that dpkg-deb builds a package from.
+pub spec fn is_binary_control(stanzas: [Stanza]) -> Bool {
+  stanzas.first_where(stanza => stanza.fields.size > 0) is some(first)
+    and first.has_field("package")
+}
+
+pub spec fn folding_of(stanzas: [Stanza], style: Style) -> Folding {
+  match style {
+    :compact => if is_source_control(stanzas) { :if_too_wide } else { :one_line }
+    :tall => if is_binary_control(stanzas) { :one_line } else { :tall }
+  }
+}
+
+pub spec fn tidied_stanzas(stanzas: [Stanza], style: Style) -> [Stanza] {
+  stanzas.map(stanza => tidied_stanza(stanza, folding_of(stanzas, style)))
 }
 
 pub spec fn line_text(line: Line) -> [u8] {
@@ -119,4 +137,6 @@ pub spec fn file_lines(stanzas: [Stanza]) -> [Line] {
 
 pub spec fn written(lines: [Line]) -> [u8] { lines.flat_map(line => line_text(line) + "\n") }
 
-pub spec fn tidied(text: [u8]) -> [u8] { written(file_lines(tidied_stanzas(format.read(text)))) }
+pub spec fn tidied(text: [u8], style: Style) -> [u8] {
+  written(file_lines(tidied_stanzas(format.read(text), style)))
+}

@@ -1,6 +1,6 @@
 // Tries the tidier on generated files. The expected answers are worked out from what the files were
 // made of, and never by calling the code.
-import ./control
+import ./control { Style }
 
 table Package | untidy: Str                              | tidy: Str                                | is_exact: Bool {
   plain       | "b"                                      | "b"                                      | true
@@ -80,7 +80,7 @@ fn ListField.as_written(self) -> Text {
 
 data Row { is_variable: Bool, text: Text, comments: Text }
 
-fn ListField.tidy(self, is_source: Bool) -> Text {
+fn ListField.tidy(self, start: Start, style: Style) -> Text {
   if @name == :copied { return @as_written() }
 
   var rows = List<Row>()
@@ -97,8 +97,10 @@ fn ListField.tidy(self, is_source: Bool) -> Text {
 
   rows.sort_by(row => (row.is_variable, row.text[..]))
   one_line = "{@name.text}: {rows.map(row => row.text).join(", ")}"
-  is_too_wide = one_line.size >= 80 and is_source
-  list = if is_too_wide or rows.any(row => row.comments != "") {
+  is_too_wide = one_line.size >= 80 and start.is_source
+  list = if style == :tall and not start.is_binary {
+    "{@name.text}:{rows.map(row => "\n{row.comments} {row.text},").join("")}"
+  } else if is_too_wide or rows.any(row => row.comments != "") {
     "{@name.text}:\n{rows.map(row => "{row.comments} {row.text}").join(",\n")}"
   } else {
     one_line.trim()
@@ -148,13 +150,13 @@ table Separator | text: Str {
 data Stanza { separator: Separator, has_comment: Bool, fields: List<Field> }
 
 // The fields that a file starts with say what kind it is.
-table Start   | text: Str                  | is_source: Bool {
-  source      | "Source: s\n"              | true
-  commented   | "# top\n\nSOURCE: s\n"     | true
-  binary      | "Package: p\n"             | false
-  built_from  | "Source: s\nPackage: p\n"  | false
-  dsc         | "Format: 1.0\nSource: s\n" | false
-  late_source | "Origin: o\n\nSource: s\n" | false
+table Start   | text: Str                  | is_source: Bool | is_binary: Bool {
+  source      | "Source: s\n"              | true            | false
+  commented   | "# top\n\nSOURCE: s\n"     | true            | false
+  binary      | "Package: p\n"             | false           | true
+  built_from  | "Source: s\nPackage: p\n"  | false           | true
+  dsc         | "Format: 1.0\nSource: s\n" | false           | false
+  late_source | "Origin: o\n\nSource: s\n" | false           | false
 }
 
 data File {
@@ -166,6 +168,7 @@ data File {
 }
 
 test "a valid file is tidied as the model says, and only once" (file: File) {
+  style = each(Style.all)
   var input: Text = file.start.text, expected: Text = file.start.text
   for stanza in file.stanzas {
     input.add(stanza.separator.text)
@@ -178,7 +181,7 @@ test "a valid file is tidied as the model says, and only once" (file: File) {
     var names = Set<Text>()
     for field in stanza.fields {
       (untidy, tidy) = match field {
-        :list(list) => (list.untidy(), list.tidy(file.start.is_source))
+        :list(list) => (list.untidy(), list.tidy(file.start, style))
         :kept(kept) => (kept.text(kept.value.untidy), kept.text(kept.value.tidy))
       }
 
@@ -192,8 +195,27 @@ test "a valid file is tidied as the model says, and only once" (file: File) {
   if file.has_crlf { input = input.replace("\n", "\r\n") }
   if file.has_bom { input = "\u{feff}{input}" }
 
-  expect control.tidy(input) == expected
-  expect control.tidy(expected) == expected
+  expect control.tidy(input, style) == expected
+  expect control.tidy(expected, style) == expected
+}
+
+// The copy's lines, comments aside.
+fn tall_lines(list: ListField) -> List<Text> {
+  tidied = control.tidy("Source: s\n{list.untidy()}Section: x\n", :tall)
+  tidied.lines().filter(line => not line.starts_with("#")).map(line => "{line}")
+}
+
+test "adding a group to a tall list adds one line, and changes no other" (
+  list: ListField,
+  added: Entry,
+) {
+  tidied_list = ListField { ..list, name: if list.name == :copied { :depends } else { list.name } }
+  before = tall_lines(tidied_list)
+  for at in 0..=list.entries.size {
+    entries = list.entries[..at] + [added] + list.entries[at..]
+    after = tall_lines(ListField { ..tidied_list, entries })
+    expect List.filled_by(after.size, new => after[..new] + after[new + 1..]).has(before)
+  }
 }
 
 table Line    | text: Str {
@@ -240,13 +262,18 @@ const sample = "# a\nSource: s\nBuild-Depends: z:any (>= 1:2-3) [!x !y] <!p q> <
 const damage = " \t\r\n\u{b}\u{c}#:,|()[]<>=!$\{}-.a0\u{0}é"
 
 fn check_damaged(input: [u8]) {
-  once = control.tidy(input) catch rejected {
+  for style in Style.all { check_damaged_in(style, input) }
+}
+
+fn check_damaged_in(style: Style, input: [u8]) {
+  once = control.tidy(input, style) catch rejected {
+    expect control.tidy(input) fails control.Rejected { problems } and problems == rejected.problems
     expect not rejected.problems.is_empty()
     expect rejected.problems.all(problem => 1 <= problem.line <= input.split('\n').count())
     return
   }
 
-  expect control.tidy(once) == once
+  expect control.tidy(once, style) == once
   expect content(once) == content(input)
   expect meaning(once) == meaning(input.utf8_lossy())
 }

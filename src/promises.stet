@@ -1,5 +1,5 @@
 // What SPEC.md promises, from the bytes of a file to the bytes of its copy.
-import ./control
+import ./control { Style }
 import ./format { Field, Stanza }
 import ./grammar
 import ./layout
@@ -28,17 +28,17 @@ spec fn has_same_meaning(a: [Stanza], b: [Stanza]) -> Bool {
 }
 
 // Tidying never changes meaning.
-pub proof fn meaning_is_kept(input: [u8]) {
-  claim if control.tidy(input) returns output {
+pub proof fn meaning_is_kept(input: [u8], style: Style) {
+  claim if control.tidy(input, style) returns output {
     has_same_meaning(format.read(output), format.read(input))
   }
 
-  if format.is_readable(input) { reading_files.copy_reads_back(input) }
+  if format.is_readable(input) { reading_files.copy_reads_back(input, style) }
 }
 
 // Every dependency list in a copy is in order, unless it's one that's only checked.
-pub proof fn lists_are_sorted(input: [u8]) {
-  claim if control.tidy(input) returns output {
+pub proof fn lists_are_sorted(input: [u8], style: Style) {
+  claim if control.tidy(input, style) returns output {
     every stanza in format.read(output) {
       every field in stanza.fields {
         not format.is_tidied_list(field.name)
@@ -47,19 +47,21 @@ pub proof fn lists_are_sorted(input: [u8]) {
     }
   }
 
-  if format.is_readable(input) { reading_files.copy_reads_back(input) }
+  if format.is_readable(input) { reading_files.copy_reads_back(input, style) }
 }
 
-// dpkg-deb can refuse a folded list, so tidying folds none that it would get to read. It reads
-// every list but a debian/control's own, which dpkg rewrites first. A list with a comment in it
-// has to stay folded, but dpkg-deb refuses that one anyway.
-pub proof fn packaged_lists_are_not_folded(input: [u8]) {
+// dpkg-deb can refuse a folded list, so tidying folds none that it would get to read. Those are a
+// binary package's own lists, and any that dpkg copies there. Unless --tall asks for it, none is
+// folded outside a debian/control at all. A list with a comment in it has to stay folded, but
+// dpkg-deb refuses that one anyway.
+pub proof fn packaged_lists_are_not_folded(input: [u8], style: Style) {
   spec stanzas = format.read(input)
-  claim if control.tidy(input) returns output {
+  claim if control.tidy(input, style) returns output {
     every i, stanza in format.read(output) {
       every j, field in stanza.fields {
         if field.is_continued() and field != stanzas[i].fields[j] {
-          if layout.is_source_control(stanzas) {
+          if layout.is_source_control(stanzas)
+              or (style == :tall and not layout.is_binary_control(stanzas)) {
             not format.lower_case(field.name).starts_with("x")
           } else {
             any group in format.read_list(field).groups { group.comments.size > 0 }
@@ -69,20 +71,22 @@ pub proof fn packaged_lists_are_not_folded(input: [u8]) {
     }
   }
 
-  if format.is_readable(input) { reading_files.copy_reads_back(input) }
+  if format.is_readable(input) { reading_files.copy_reads_back(input, style) }
 }
 
 // A copy is always accepted.
-pub proof fn copy_is_accepted(input: [u8]) {
-  claim if control.tidy(input) returns output { control.tidy(output) succeeds }
+pub proof fn copy_is_accepted(input: [u8], style: Style) {
+  claim if control.tidy(input, style) returns output { control.tidy(output, style) succeeds }
 
-  if grammar.is_valid(input) and is_utf8(layout.tidied(input)) { valid_copy.copy_is_valid(input) }
+  if grammar.is_valid(input) and is_utf8(layout.tidied(input, style)) {
+    valid_copy.copy_is_valid(input, style)
+  }
 }
 
 // Formatting the output again changes nothing.
-pub proof fn second_run_changes_nothing(input: [u8]) {
-  claim if control.tidy(input) returns output { control.tidy(output) == output }
+pub proof fn second_run_changes_nothing(input: [u8], style: Style) {
+  claim if control.tidy(input, style) returns output { control.tidy(output, style) == output }
 
-  copy_is_accepted(input)
-  if format.is_readable(input) { second_run.copy_stays(input) }
+  copy_is_accepted(input, style)
+  if format.is_readable(input) { second_run.copy_stays(input, style) }
 }

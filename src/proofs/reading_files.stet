@@ -1,4 +1,6 @@
 // What's found when a tidied copy is read.
+import ../control { Style }
+import ../dependencies { Folding }
 import ../format { Field, Stanza, read_list }
 import ../layout { tidied_field, tidied_stanzas }
 import ./reading_lines
@@ -16,23 +18,23 @@ pub spec fn reads_back(tidied: Field, field: Field) -> Bool {
     and read_list(tidied) == layout.sorted(read_list(field))
 }
 
-proof fn field_reads_back(field: Field, is_source: Bool) {
+proof fn field_reads_back(field: Field, folding: Folding) {
   require is_writable_field(field)
-  claim reads_back(tidied_field(field, is_source), field)
+  claim reads_back(tidied_field(field, folding), field)
 
   reading_lists.list_is_writable(field)
   sorting.sorting_only_reorders(read_list(field))
-  reading_lists.list_reads_back(field.name, layout.sorted(read_list(field)), is_source)
+  reading_lists.list_reads_back(field.name, layout.sorted(read_list(field)), folding)
 }
 
-pub proof fn copy_reads_back(input: [u8]) {
+pub proof fn copy_reads_back(input: [u8], style: Style) {
   require format.is_readable(input)
 
   spec stanzas = format.read(input)
-  spec tidied = tidied_stanzas(stanzas)
-  claim format.read_lines(layout.tidied(input)) == layout.file_lines(tidied)
-  claim format.is_readable(layout.tidied(input)) == is_utf8(layout.tidied(input))
-  claim format.read(layout.tidied(input)) == tidied
+  spec tidied = tidied_stanzas(stanzas, style)
+  claim format.read_lines(layout.tidied(input, style)) == layout.file_lines(tidied)
+  claim format.is_readable(layout.tidied(input, style)) == is_utf8(layout.tidied(input, style))
+  claim format.read(layout.tidied(input, style)) == tidied
   claim every i, stanza in stanzas {
     every j, field in stanza.fields { reads_back(tidied[i].fields[j], field) }
   }
@@ -42,7 +44,7 @@ pub proof fn copy_reads_back(input: [u8]) {
   prove every i, stanza in stanzas {
     every j, field in stanza.fields { reads_back(tidied[i].fields[j], field) }
   } by {
-    field_reads_back(field, layout.is_source_control(stanzas))
+    field_reads_back(field, layout.folding_of(stanzas, style))
   }
 
   reading_stanzas.stanzas_read_back(tidied)

@@ -1,4 +1,5 @@
 // A dependency list that's written out is read back as the same list.
+import ../dependencies { Folding }
 import ../format { DependencyList, Field, Group, Line, ListSoFar, read_list, read_tokens }
 import ../layout { comment_lines, folded, list_field, on_one_line, spaced }
 import ./reading_lines { has_no_line_break, is_trimmed }
@@ -98,39 +99,44 @@ proof fn one_line_reads_back(groups: [Group]) {
   }
 }
 
-proof fn folded_lines_read_back(groups: [Group], count: Int) {
+proof fn folded_lines_read_back(groups: [Group], count: Int, has_last_comma: Bool) {
   require are_writable_groups(groups), 0 <= count <= groups.size
   decreases count
 
-  spec list = ListSoFar {}.with_lines(folded(groups, count))
-  claim (if count < groups.size { list } else { list.with_token(",") })
+  spec list = ListSoFar {}.with_lines(folded(groups, count, has_last_comma))
+  spec has_comma = has_last_comma or count < groups.size
+  claim (if has_comma { list } else { list.with_token(",") })
     == ListSoFar { finished: groups[..count] }
-  claim are_writable_extras(folded(groups, count))
+  claim are_writable_extras(folded(groups, count, has_last_comma))
 
   if count > 0 {
     group = groups[count - 1]
-    comma = if count < groups.size { "," } else { "" }
-    above = folded(groups, count - 1) + comment_lines(group.comments)
-    folded_lines_read_back(groups, count - 1)
-    comments_read_back(ListSoFar {}, folded(groups, count - 1), group.comments)
+    comma = if has_comma { "," } else { "" }
+    above = folded(groups, count - 1, has_last_comma) + comment_lines(group.comments)
+    folded_lines_read_back(groups, count - 1, has_last_comma)
+    comments_read_back(ListSoFar {}, folded(groups, count - 1, has_last_comma), group.comments)
     spaced_tokens_read_back(group.tokens)
     tokens_in_two(spaced(group.tokens), comma)
     text = " " + spaced(group.tokens) + comma
     prove not format.spaces.has(text[1])
-    prove read_tokens(text) == group.tokens + if count < groups.size { [",".bytes] } else { [] }
+    prove read_tokens(text) == group.tokens + if has_comma { [",".bytes] } else { [] }
     prove list == ListSoFar {}.with_lines(above).with_tokens(read_tokens(text))
     group_reads_back(ListSoFar {}.with_lines(above), [], group.tokens)
   }
 }
 
-pub proof fn list_reads_back(name: [u8], list: DependencyList, may_fold: Bool) {
+pub proof fn list_reads_back(name: [u8], list: DependencyList, folding: Folding) {
   require format.is_field_name(name), is_writable_list(list)
 
-  spec field = list_field(name, list, may_fold)
+  spec field = list_field(name, list, folding)
   claim read_list(field) == list and is_writable_field(field)
 
-  folded_lines_read_back(list.groups, list.groups.size)
-  comments_read_back(ListSoFar {}, folded(list.groups, list.groups.size), list.comments_below)
+  folded_lines_read_back(list.groups, list.groups.size, folding == :tall)
+  comments_read_back(
+    ListSoFar {},
+    folded(list.groups, list.groups.size, folding == :tall),
+    list.comments_below,
+  )
   if every group in list.groups { group.comments.size == 0 } {
     one_line_reads_back(list.groups)
     comments_read_back(

@@ -1,6 +1,8 @@
 // Tidying a copy gives that copy.
+import ../control { Style }
+import ../dependencies { Folding }
 import ../format { Field, Group, Stanza, read_list }
-import ../layout { is_source_control, tidied_field, tidied_stanza, tidied_stanzas }
+import ../layout { folding_of, tidied_field, tidied_stanza, tidied_stanzas }
 import ./reading_files { reads_back }
 
 proof fn sorted_groups_stay(groups: [Group], count: Int) {
@@ -10,12 +12,12 @@ proof fn sorted_groups_stay(groups: [Group], count: Int) {
   if count > 0 { sorted_groups_stay(groups, count - 1) }
 }
 
-proof fn field_stays(field: Field, is_source: Bool) {
-  spec once = tidied_field(field, is_source)
+proof fn field_stays(field: Field, folding: Folding) {
+  spec once = tidied_field(field, folding)
 
   require reads_back(once, field)
 
-  claim tidied_field(once, is_source) == once
+  claim tidied_field(once, folding) == once
 
   if format.is_tidied_list(field.name) {
     list = read_list(once)
@@ -24,42 +26,42 @@ proof fn field_stays(field: Field, is_source: Bool) {
   }
 }
 
-proof fn stanza_stays(stanza: Stanza, is_source: Bool) {
-  spec once = tidied_stanza(stanza, is_source)
+proof fn stanza_stays(stanza: Stanza, folding: Folding) {
+  spec once = tidied_stanza(stanza, folding)
 
   require every j, field in stanza.fields { reads_back(once.fields[j], field) }
 
-  claim tidied_stanza(once, is_source) == once
+  claim tidied_stanza(once, folding) == once
 
   prove every j, field in stanza.fields {
-    tidied_field(once.fields[j], is_source) == once.fields[j]
+    tidied_field(once.fields[j], folding) == once.fields[j]
   } by {
-    field_stays(field, is_source)
+    field_stays(field, folding)
   }
 }
 
-proof fn kind_of_file_stays(stanzas: [Stanza]) {
-  claim is_source_control(tidied_stanzas(stanzas)) == is_source_control(stanzas)
+proof fn kind_of_file_stays(stanzas: [Stanza], style: Style) {
+  claim folding_of(tidied_stanzas(stanzas, style), style) == folding_of(stanzas, style)
 
-  once = tidied_stanzas(stanzas)
+  once = tidied_stanzas(stanzas, style)
   if stanzas.find_where(stanza => stanza.fields.size > 0) is some(i) {
     prove every j, field in stanzas[i].fields { once[i].fields[j].name == field.name }
   }
 }
 
-pub proof fn copy_stays(input: [u8]) {
+pub proof fn copy_stays(input: [u8], style: Style) {
   require format.is_readable(input)
-  claim layout.tidied(layout.tidied(input)) == layout.tidied(input)
+  claim layout.tidied(layout.tidied(input, style), style) == layout.tidied(input, style)
 
   stanzas = format.read(input)
-  once = tidied_stanzas(stanzas)
-  reading_files.copy_reads_back(input)
-  kind_of_file_stays(stanzas)
+  once = tidied_stanzas(stanzas, style)
+  reading_files.copy_reads_back(input, style)
+  kind_of_file_stays(stanzas, style)
   prove every i, stanza in stanzas {
-    tidied_stanza(once[i], is_source_control(stanzas)) == once[i]
+    tidied_stanza(once[i], folding_of(stanzas, style)) == once[i]
   } by {
-    stanza_stays(stanza, is_source_control(stanzas))
+    stanza_stays(stanza, folding_of(stanzas, style))
   }
 
-  prove tidied_stanzas(once) == once
+  prove tidied_stanzas(once, style) == once
 }

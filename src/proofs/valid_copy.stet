@@ -1,4 +1,6 @@
 // The copy of a valid file is valid too.
+import ../control { Style }
+import ../dependencies { Folding }
 import ../format { Field, Line, Stanza, last_owner, stanzas_so_far }
 import ../grammar { has_a_field, has_no_forbidden_line }
 import ../layout { comment_lines, field_lines, file_lines, stanza_lines }
@@ -76,25 +78,25 @@ proof fn fields_come_from_lines(lines: [Line]) {
   if lines.size > 0 { fields_come_from_lines(lines[..lines.size - 1]) }
 }
 
-proof fn tidied_stanza_is_valid(tidied: Stanza, stanza: Stanza, is_source: Bool) {
-  require tidied == layout.tidied_stanza(stanza, is_source)
+proof fn tidied_stanza_is_valid(tidied: Stanza, stanza: Stanza, folding: Folding) {
+  require tidied == layout.tidied_stanza(stanza, folding)
   require every j, field in stanza.fields { reading_files.reads_back(tidied.fields[j], field) }
   require grammar.is_valid_stanza(stanza), has_allowed_fields(stanza)
   claim grammar.is_valid_stanza(tidied) and has_allowed_fields(tidied)
 }
 
-pub proof fn copy_is_valid(input: [u8]) {
-  require grammar.is_valid(input), is_utf8(layout.tidied(input))
-  claim grammar.is_valid(layout.tidied(input))
+pub proof fn copy_is_valid(input: [u8], style: Style) {
+  require grammar.is_valid(input), is_utf8(layout.tidied(input, style))
+  claim grammar.is_valid(layout.tidied(input, style))
 
   stanzas = format.read(input)
-  tidied = layout.tidied_stanzas(stanzas)
-  reading_files.copy_reads_back(input)
+  tidied = layout.tidied_stanzas(stanzas, style)
+  reading_files.copy_reads_back(input, style)
   read_fields_are_allowed(format.read_lines(input))
   prove every i, stanza in tidied {
     grammar.is_valid_stanza(stanza) and has_allowed_fields(stanza)
   } by {
-    tidied_stanza_is_valid(stanza, stanzas[i], layout.is_source_control(stanzas))
+    tidied_stanza_is_valid(stanza, stanzas[i], layout.folding_of(stanzas, style))
   }
 
   written_file_is_allowed(tidied)
