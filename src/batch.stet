@@ -5,7 +5,7 @@ import diff
 import file_changes
 import io
 import system
-import ./control
+import ./control { Style }
 import ./names
 import ./problems
 import ./search { Found }
@@ -32,12 +32,12 @@ fn report_failure(name: Str, reason: system.FsError) -> Outcome {
 }
 
 // Returns the copy, or none if the file is tidy. All three options go by this, so that they agree.
-fn copy_if_untidy(input: [u8]) -> Text? {
-  claim if control.tidy(input) returns tidied {
+fn copy_if_untidy(input: [u8], style: Style) -> Text? {
+  claim if control.tidy(input, style) returns tidied {
     succeeds and result == if tidied.bytes == input { none } else { some(tidied) }
   }
 
-  tidied = control.tidy(input)
+  tidied = control.tidy(input, style)
   if tidied.bytes == input { none } else { tidied }
 }
 
@@ -55,20 +55,20 @@ fn print(name: Str, output: [u8], outcome: Outcome) -> Outcome {
 }
 
 // Reads standard input if there's no path.
-fn preview(mode: Mode, name: Str, path: Path?) -> Outcome {
+fn preview(mode: Mode, style: Style, name: Str, path: Path?) -> Outcome {
   claim before io.reader_or_stdin(from) { from == path }
   claim if fails io.Error(_) { io.reader_or_stdin failed _ or io.Reader.read_all failed _ }
   claim if fails { io.printed() == "".bytes }
   claim if fails control.Rejected { problems: passed_on } {
     any io.Reader.read_all(_, _) returned input {
-      control.tidy(input) fails control.Rejected { problems: found } and passed_on == found
+      control.tidy(input, style) fails control.Rejected { problems: found } and passed_on == found
     }
   }
 
   // A tidy file prints nothing. An untidy one prints its name, or the diff from it to its copy.
   claim if succeeds {
     any io.Reader.read_all(_, _) returned input {
-      control.tidy(input) returns tidied
+      control.tidy(input, style) returns tidied
         and if tidied.bytes == input {
           result == :fine and io.printed() == "".bytes
         } else if result == :failed {
@@ -83,7 +83,7 @@ fn preview(mode: Mode, name: Str, path: Path?) -> Outcome {
   }
 
   input = io.reader_or_stdin(path).read_all()
-  tidied = copy_if_untidy(input) else return :fine
+  tidied = copy_if_untidy(input, style) else return :fine
   output = if mode == :diff {
     names.diff_header(name) + diff.unified(input, tidied, context_lines)
   } else {
@@ -93,7 +93,7 @@ fn preview(mode: Mode, name: Str, path: Path?) -> Outcome {
   print(name, output, :untidy)
 }
 
-fn rewrite(name: Str, path: Path) -> Outcome {
+fn rewrite(style: Style, name: Str, path: Path) -> Outcome {
   claim before file_changes.snapshot(from, _) { from == path }
   claim file_changes.snapshot.calls.size == 1
   claim if fails { io.printed() == "".bytes }
@@ -102,7 +102,7 @@ fn rewrite(name: Str, path: Path) -> Outcome {
   claim if succeeds {
     any file_changes.snapshot(_, _) returned original {
       original.bytes is some(input)
-        and control.tidy(input) returns tidied
+        and control.tidy(input, style) returns tidied
         and if tidied.bytes == input {
           result == :fine and io.printed() == "".bytes
         } else {
@@ -117,7 +117,7 @@ fn rewrite(name: Str, path: Path) -> Outcome {
   claim if fails control.Rejected { problems: passed_on } {
     any file_changes.snapshot(_, _) returned original {
       original.bytes is some(input)
-        and control.tidy(input) fails control.Rejected { problems: found }
+        and control.tidy(input, style) fails control.Rejected { problems: found }
         and passed_on == found
     }
   }
@@ -131,25 +131,25 @@ fn rewrite(name: Str, path: Path) -> Outcome {
   // A plain save would lose an edit that was made since the file was read.
   original = file_changes.snapshot(path)
   input = original.bytes else fail io.error(path, :missing)
-  tidied = copy_if_untidy(input) else return :fine
+  tidied = copy_if_untidy(input, style) else return :fine
   original.replace_if_unchanged(path, tidied)
   print(name, names.line(name), :fine)
 }
 
 // Fails if the file has mistakes, or can't be read or written.
-fn attempt(mode: Mode, found: Found) -> Outcome {
+fn attempt(mode: Mode, style: Style, found: Found) -> Outcome {
   claim if found.kind is :file(path) {
     if mode == :write {
-      rewrite(found.name, path) called
+      rewrite(style, found.name, path) called
     } else {
-      preview(mode, found.name, path) called
+      preview(mode, style, found.name, path) called
     }
   }
 
-  claim if found.kind is :standard_input { preview(mode, found.name, none) called }
+  claim if found.kind is :standard_input { preview(mode, style, found.name, none) called }
   claim if found.kind is :failure(_) | :no_packages { succeeds and result == :failed }
-  claim after rewrite(_, _) returned outcome { succeeds and result == outcome }
-  claim after preview(_, _, _) returned outcome { succeeds and result == outcome }
+  claim after rewrite(_, _, _) returned outcome { succeeds and result == outcome }
+  claim after preview(_, _, _, _) returned outcome { succeeds and result == outcome }
   claim if rewrite failed io.Error(_) or preview failed io.Error(_) { fails io.Error(_) }
   claim if rewrite failed control.Rejected(_) or preview failed control.Rejected(_) {
     fails control.Rejected(_)
@@ -157,8 +157,12 @@ fn attempt(mode: Mode, found: Found) -> Outcome {
 
   name = found.name[..]
   match found.kind {
-    :file(path) => if mode == :write { rewrite(name, path) } else { preview(mode, name, path) }
-    :standard_input => preview(mode, name, none)  // The command line refuses it for --write.
+    :file(path) => if mode == :write {
+      rewrite(style, name, path)
+    } else {
+      preview(mode, style, name, path)
+    }
+    :standard_input => preview(mode, style, name, none)  // The command line refuses it for --write.
     :failure(reason) => report_failure(name, reason)
     :no_packages => {
       Log.line("controlfmt: {name}: no debian/control was found in this folder or below it")
@@ -167,15 +171,15 @@ fn attempt(mode: Mode, found: Found) -> Outcome {
   }
 }
 
-fn handle(mode: Mode, found: Found) -> Outcome {
-  claim attempt(mode, found) called
-  claim after attempt(_, _) returned outcome { result == outcome }
+fn handle(mode: Mode, style: Style, found: Found) -> Outcome {
+  claim attempt(mode, style, found) called
+  claim after attempt(_, _, _) returned outcome { result == outcome }
   claim if attempt failed io.Error(_) { result == :failed }
-  claim after attempt(_, _) failed control.Rejected { problems: all } {
+  claim after attempt(_, _, _) failed control.Rejected { problems: all } {
     result == :mistakes and problems.report(found.name, all) called
   }
 
-  attempt(mode, found) catch e {
+  attempt(mode, style, found) catch e {
     match e {
       io.Error(error) => report_failure(found.name, error.reason)
       control.Rejected(rejected) => {
@@ -187,12 +191,12 @@ fn handle(mode: Mode, found: Found) -> Outcome {
 }
 
 // Returns the exit code.
-pub fn run(mode: Mode, paths: [cli.FileOrDash]) -> u8 {
+pub fn run(mode: Mode, style: Style, paths: [cli.FileOrDash]) -> u8 {
   // Everything that's found is handled, whatever became of the rest.
   claim any search.find_all(given) returned all {
     given == paths
       and handle.calls.size == all.size
-      and every found in all { handle(mode, found) called }
+      and every found in all { handle(mode, style, found) called }
   }
 
   claim result
@@ -210,9 +214,9 @@ pub fn run(mode: Mode, paths: [cli.FileOrDash]) -> u8 {
   to_handle = search.find_all(paths)
   for index, found in to_handle {
     invariant handle.calls.size == index
-    invariant every done in to_handle[..index] { handle(mode, done) called }
+    invariant every done in to_handle[..index] { handle(mode, style, done) called }
 
-    worst = worse_of(worst, handle(mode, found))
+    worst = worse_of(worst, handle(mode, style, found))
   }
 
   worst.exit_code

@@ -1,22 +1,27 @@
-// controlfmt [FILE]
-// controlfmt --check|--diff [FILE...]
-// controlfmt --write FILE...
+// controlfmt [--tall] [FILE]
+// controlfmt [--tall] --check|--diff [FILE...]
+// controlfmt [--tall] --write FILE...
 must not panic
 
 import cli
 import file_changes
 import io
 import ./batch
-import ./control
+import ./control { Style }
 import ./names
 import ./problems
 
 // Checks a Debian control file, and prints a copy with its dependency lists tidied.
 //
-// With no option it takes one file at most, and no folder. With none, or -, it reads standard
-// input. With one of --check, --diff and --write it takes any number of files and folders, in
-// order. A file is untidy if it's accepted and its copy differs in any byte. A tidy one prints
-// nothing.
+// With no option, or just --tall, it takes one file at most, and no folder. With none, or -, it
+// reads standard input. With one of --check, --diff and --write it takes any number of files and
+// folders, in order. A file is untidy if it's accepted and its copy differs in any byte. A tidy one
+// prints nothing.
+//
+// With --tall, a list's name stands alone, and each group follows on its own line and ends in a
+// comma. --check, --diff and --write then go by that copy. dpkg-deb refuses such a list, so --tall
+// makes no difference to a binary package's control file (one whose first stanza has a Package), or
+// to a list such as XB-Depends.
 //
 // Paths:
 // - A folder that has a debian/control stands for that file alone. Any other stands for what its
@@ -40,10 +45,11 @@ import ./problems
 // In CI, this fails unless every package below the current folder is tidy: controlfmt --check .
 //
 data Options {
-  files: List<cli.FileOrDash>,  // a control file, or with an option, any files and folders
+  files: List<cli.FileOrDash>,  // a control file, or any files and folders to check, diff or write
   check: Bool,                  // print the name of each untidy file
   diff: Bool,                   // print a unified diff for each untidy file, for patch -p1
   write: Bool,                  // replace each untidy file with its copy, and print its name
+  tall: Bool,                   // give each dependency a line of its own, ending in a comma
 }
   where [check, diff, write].count(is_given => is_given) <= 1,
     "only one of --check, --diff and --write may be given",
@@ -59,6 +65,12 @@ fn Options.mode(self) -> batch.Mode? {
   if @check { :check } else if @diff { :diff } else if @write { :write } else { none }
 }
 
+fn Options.style(self) -> Style {
+  claim (result == :tall) == @tall
+
+  if @tall { :tall } else { :compact }
+}
+
 fn read_input(file: cli.FileOrDash?) -> List<u8> {
   claim before io.reader_or_stdin(path) { path == file?.path() }
   claim if succeeds {
@@ -70,9 +82,9 @@ fn read_input(file: cli.FileOrDash?) -> List<u8> {
 }
 
 // Prints the copy or the mistakes, and returns the exit code.
-fn respond(name: Str, input: [u8]) -> u8 {
+fn respond(style: Style, name: Str, input: [u8]) -> u8 {
   // Unless writing fails, what's printed is the whole copy and nothing else.
-  claim if control.tidy(input) returns tidied {
+  claim if control.tidy(input, style) returns tidied {
     if result == 0 {
       io.printed() == tidied.bytes and Log.line never called
     } else {
@@ -81,14 +93,14 @@ fn respond(name: Str, input: [u8]) -> u8 {
   }
 
   // A file that's rejected gets all of its mistakes, and no copy.
-  claim if control.tidy(input) fails control.Rejected { problems: found } {
+  claim if control.tidy(input, style) fails control.Rejected { problems: found } {
     result == 1
       and io.printed() == "".bytes
       and problems.report.calls.size == 1
       and problems.report(name, found) called
   }
 
-  output = control.tidy(input) catch rejected {
+  output = control.tidy(input, style) catch rejected {
     problems.report(name, rejected.problems)
     return 1
   }
@@ -100,8 +112,8 @@ fn respond(name: Str, input: [u8]) -> u8 {
   0
 }
 
-// What the command does with no option. Returns the exit code.
-fn print_copy(file: cli.FileOrDash?) -> u8 {
+// What the command does with no option, or just --tall. Returns the exit code.
+fn print_copy(style: Style, file: cli.FileOrDash?) -> u8 {
   // Only a file that was accepted gets a copy, and only one that wasn't gets a list of mistakes.
   claim before io.with_stdout(_) { control.tidy returned _ }
   claim before problems.report(_, _) { not (control.tidy returned _) }
@@ -110,13 +122,13 @@ fn print_copy(file: cli.FileOrDash?) -> u8 {
   claim read_input(file) called and if read_input failed _ { result == 2 }
 
   // What was read gets one response, which is all that's printed, and gives the exit code.
-  claim after read_input(_) returned input { respond(_, input) returned result }
+  claim after read_input(_) returned input { respond(style, _, input) returned result }
   claim respond.calls.size <= 1
   claim never uses io.with_stdout except [respond]
 
   input = read_input(file) catch e { return io.report(2, "controlfmt: {e}") }
   name = if file?.file() is some(named) { named.text() } else { names.standard_input }
-  respond(name, input)
+  respond(style, name, input)
 }
 
 fn main() -> u8 {
@@ -125,9 +137,9 @@ fn main() -> u8 {
   claim cli.read called
   claim after cli.read<Options>(_) returned options {
     if options.mode() is some(mode) {
-      batch.run(mode, options.files) returned result
+      batch.run(mode, options.style(), options.files) returned result
     } else {
-      print_copy(options.files.first()) returned result
+      print_copy(options.style(), options.files.first()) returned result
     }
   }
 
@@ -147,12 +159,13 @@ fn main() -> u8 {
       and from == path
       and identical(seen, original)
       and original.bytes is some(input)
-      and control.tidy(input) returns tidied
-      and contents == tidied.bytes
+      and any cli.read<Options>(_) returned options {
+        control.tidy(input, options.style()) returns tidied and contents == tidied.bytes
+      }
       and contents != input
   }
 
   options = cli.read<Options>("controlfmt") catch e { return cli.report(e) }
-  mode = options.mode() else return print_copy(options.files.first())
-  batch.run(mode, options.files)
+  mode = options.mode() else return print_copy(options.style(), options.files.first())
+  batch.run(mode, options.style(), options.files)
 }

@@ -333,6 +333,86 @@ test "each hard link is a file of its own, as it is to patch" with scenarios {
   })
 }
 
+test "--tall alone prints one file's tall copy, or its mistakes" with scenarios {
+  input = """
+    Source: hello
+    Build-Depends: texinfo,debhelper-compat(=13)
+
+    Package: hello
+    Architecture: any
+    Depends: $\{misc:Depends}, zsh|bash
+    Suggests: hello-doc
+    Recommends:
+    Description: greets
+      the world, twice
+
+    """
+  stdout = """
+    Source: hello
+    Build-Depends:
+     debhelper-compat (= 13),
+     texinfo,
+
+    Package: hello
+    Architecture: any
+    Depends:
+     zsh | bash,
+     $\{misc:Depends},
+    Suggests:
+     hello-doc,
+    Recommends:
+    Description: greets
+      the world, twice
+
+    """
+  uploaders = "Uploaders: Zed <z@example.org>, Al <a@example.org>\n"
+  commented = "Source: aa\nBuild-Depends: zlib1g-dev [linux-any],\n# for the tests\n"
+    + "               python3-pytest <!nocheck>\n# cmake,\n{uploaders}"
+  its_copy = "Source: aa\nBuild-Depends:\n# for the tests\n python3-pytest <!nocheck>,\n"
+    + " zlib1g-dev [linux-any],\n# cmake,\n{uploaders}"
+  with_files([("debian/control", commented)], () => {
+    expect run_command("--tall", input) == CommandResult { stdout }
+    expect run_command(each("--tall debian/control", "debian/control --tall"))
+      == CommandResult { stdout: its_copy }
+
+    stderr = "<stdin>:4: expected ',' or '|', but found 'zlib1g-dev'\n"
+    expect run_command("--tall", input: "Source: aa\nBuild-Depends:\n cmake\n zlib1g-dev,\n")
+      == CommandResult { exit_code: 1, stderr }
+  })
+}
+
+test "--tall changes nothing about which command lines are wrong" with scenarios {
+  with_files([("a", untidy), ("t/debian/control", untidy)], () => {
+    line = each("a a", "t", "--check --write a", "--write", "--write a -")
+    run = run_command("--tall {line}")
+    expect run.exit_code == 2 and run == run_command(line)
+    expect read_file("a") == untidy
+  })
+}
+
+test "with --tall, the three options go by the tall copy" with scenarios {
+  files: List<(Str, [u8])> = [
+    ("team/aa/debian/control", "Source: aa\nBuild-Depends:\n cmake,\n zlib1g-dev,\n"),
+    ("team/bb/debian/control", "Source: bb\nBuild-Depends: cmake, zlib1g-dev\n"),
+    ("team/cc/debian/control", "Source: cc\nBuild-Depends:\n cmake,\n zlib1g-dev\n"),
+  ]
+  stdout = "team/bb/debian/control\nteam/cc/debian/control\n"
+  changes = "--- a/team/cc/debian/control\n+++ b/team/cc/debian/control\n@@ -1,4 +1,4 @@\n"
+    + " Source: cc\n Build-Depends:\n  cmake,\n- zlib1g-dev\n+ zlib1g-dev,\n"
+  with_files(files, () => {
+    expect run_command("--check --tall team") == CommandResult { exit_code: 3, stdout }
+    expect run_command("--tall --diff team/cc") == CommandResult { exit_code: 3, stdout: changes }
+    expect run_command("--write --tall team") == CommandResult { stdout }
+    expect read_file("team/bb/debian/control")
+      == "Source: bb\nBuild-Depends:\n cmake,\n zlib1g-dev,\n"
+    expect run_command("--tall --check team") == CommandResult {}
+    expect run_command("--tall --check", input: "Source: aa\nBuild-Depends: cmake\n")
+      == CommandResult { exit_code: 3, stdout: "<stdin>\n" }
+    expect run_command("team/bb/debian/control")
+      == CommandResult { stdout: "Source: bb\nBuild-Depends: cmake, zlib1g-dev\n" }
+  })
+}
+
 table Place | folder: Str {
   top       | "t"
   first     | "t/a"
@@ -417,6 +497,7 @@ test "the three options agree with a model on any tree" (
 test "the help covers the options, the exit codes and CI" with scenarios {
   with_files([], () => {
     help = run_command("--help").stdout
+    expect help.contains("--tall")
     expect help.contains(each("--diff", "--write", "debian/control", "Exit code", "--check ."))
   })
 }

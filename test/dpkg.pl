@@ -69,8 +69,11 @@ if (not @ARGV) {
 
 for my $file (@files) {
     open my $before, '<', $file or die "$file: $!\n";
-    open my $after, '-|', $ENV{PROGRAM}, $file or die "can't run the program: $!\n";
-    my $is_same = meaning($before) eq meaning($after);
-    close $after or die "$file was refused\n";
-    $is_same or die "$file means something else after tidying\n";
+    my $meaning = meaning($before);
+    for my $arguments ([$file], ['--tall', $file]) {
+        open my $after, '-|', $ENV{PROGRAM}, @$arguments or die "can't run the program: $!\n";
+        my $is_same = $meaning eq meaning($after);
+        close $after or die "@$arguments was refused\n";
+        $is_same or die "@$arguments means something else after tidying\n";
+    }
 }

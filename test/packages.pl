@@ -65,9 +65,12 @@ sub built_from {
 sub check_same_package {
     my ($path, $text) = @_;
     my $before = built_from($path, $text);
-    my $tidied = run("\"\$PROGRAM\" $path");
-    my $after = eval { built_from($path, $tidied) } // die "$@for the copy of:\n$text";
-    $before eq $after or die "another package is built from the copy of:\n$text";
+    my %copies = map { $_ => run("\"\$PROGRAM\" $_ $path") } '', '--tall';
+    for my $option (sort keys %copies) {
+        my $which = "the copy ($option) of:\n$text";
+        my $after = eval { built_from($path, $copies{$option}) } // die "$@for $which";
+        $before eq $after or die "another package is built from $which";
+    }
 }
 
 # A copy builds the same package as its file, whatever its lists' widths and line breaks.
@@ -96,3 +99,10 @@ run($_) for 'rm debian/files', 'dpkg-gencontrol -pfoo', 'dpkg-deb --build -Znone
     'dpkg-genbuildinfo --build=binary --always-include-kernel --always-include-path -O../buildinfo',
     'dpkg-genchanges --build=binary -O../changes';
 run("\"\$PROGRAM\" $_") for $binary_path, '../foo_1.0.dsc', '../changes', '../buildinfo';
+
+# dpkg-source unpacks a tall .dsc, and writes the same lists for a tall debian/control.
+save('../tall.dsc', run('"$PROGRAM" --tall ../foo_1.0.dsc'));
+run('dpkg-source --extract ../tall.dsc ../unpacked');
+run('"$PROGRAM" --tall --write ../unpacked');
+run('cd .. && dpkg-source --build unpacked');
+run('grep -x "Build-Depends: dpkg, perl" ../foo_1.0.dsc');

@@ -24,6 +24,8 @@ stanzas 'a (>= 1), z | y' | cmp - out
 { echo 'Source: s'; echo 'Depends:'; seq -f ' p%06g,' 300000 -1 1; } > long
 "$PROGRAM" long > out
 { echo 'Source: s'; echo 'Depends:'; seq -f ' p%06g,' 1 299999; echo ' p300000'; } | cmp - out
+"$PROGRAM" --tall long > out
+{ echo 'Source: s'; echo 'Depends:'; seq -f ' p%06g,' 1 300000; } | cmp - out
 
 # 100,000 mistakes are all reported, and there's no copy.
 { echo 'Package: p'; seq -f ' %g' 100000; } > wrong

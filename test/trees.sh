@@ -106,6 +106,16 @@ exits 0 --write team
 cmp listed out
 exits 0 --check team
 
+# With --tall, patch and --write give each of them the same tall copy.
+cp -R team patched
+exits 3 --diff --tall patched
+patch -p1 --batch --silent --fuzz=0 < out
+exits 0 --write --tall team
+cmp listed out
+diff -r patched team
+printf 'Source: s\nBuild-Depends:\n b,\n z,\n' | cmp - team/p2000/debian/control
+exits 0 --check --tall team
+
 # A diff of 100,000 stanzas.
 seq -f 'Package: p%g|Depends: z,b|' 100000 | tr '|' '\n' > many
 "$PROGRAM" many > many.tidy
