@@ -1,8 +1,9 @@
 // What SPEC.md promises, from the bytes of a file to the bytes of its copy.
 import ./control { Style }
-import ./format { Field, Stanza }
+import ./format { Field, Line, Stanza }
 import ./grammar
 import ./layout
+import ./proofs/added_group
 import ./proofs/reading_files
 import ./proofs/second_run
 import ./proofs/valid_copy
@@ -72,6 +73,64 @@ pub proof fn packaged_lists_are_not_folded(input: [u8], style: Style) {
   }
 
   if format.is_readable(input) { reading_files.copy_reads_back(input, style) }
+}
+
+// So --tall makes no difference to a file that dpkg-deb could build a package from.
+pub proof fn binary_control_is_never_tall(input: [u8]) {
+  claim if layout.is_binary_control(format.read(input))
+      and control.tidy(input, :tall) returns tall {
+    control.tidy(input, :compact) returns compact and tall == compact
+  }
+}
+
+pub spec fn uncommented(lines: [Line]) -> [Line] { lines.filter(line => line is not :comment(_)) }
+
+// Says whether leaving out one item makes the lists equal.
+pub spec fn has_one_more<T: Exact>(more: [T], fewer: [T]) -> Bool {
+  any at in 0..more.size { more[..at] + more[at + 1..] == fewer }
+}
+
+pub spec fn gains_a_line(after: [Line], before: [Line]) -> Bool {
+  has_one_more(uncommented(after), uncommented(before))
+}
+
+// The new group may be anywhere, and the list's comments may differ in any way.
+pub spec fn gains_a_group(after: Field, before: Field) -> Bool {
+  after.name == before.name
+    and format.is_tidied_list(before.name)
+    and has_one_more(
+      format.read_list(after).groups.map(group => group.tokens),
+      format.read_list(before).groups.map(group => group.tokens),
+    )
+}
+
+// Says whether the files differ only in field j of stanza i.
+pub spec fn differ_only_at(after: [Stanza], before: [Stanza], i: Int, j: Int) -> Bool {
+  after.size == before.size
+    and 0 <= i < before.size
+    and (every k in 0..before.size { k == i or after[k] == before[k] })
+    and after[i].comments == before[i].comments
+    and after[i].fields.size == before[i].fields.size
+    and 0 <= j < before[i].fields.size
+    and every k in 0..before[i].fields.size { k == j or after[i].fields[k] == before[i].fields[k] }
+}
+
+// Comments aside, adding a group to a tall list adds one line to the copy, and changes no other.
+pub proof fn added_group_adds_one_line(before: [u8], after: [u8], i: Int, j: Int) {
+  spec had = format.read(before)
+  spec has = format.read(after)
+
+  require differ_only_at(has, had, i, j), gains_a_group(has[i].fields[j], had[i].fields[j])
+  require not layout.is_binary_control(had)
+
+  claim if control.tidy(before, :tall) returns old_copy
+      and control.tidy(after, :tall) returns new_copy {
+    gains_a_line(format.read_lines(new_copy), format.read_lines(old_copy))
+  }
+
+  if format.is_readable(before) { reading_files.copy_reads_back(before, :tall) }
+  if format.is_readable(after) { reading_files.copy_reads_back(after, :tall) }
+  added_group.copy_gains_a_line(has, had, i, j)
 }
 
 // A copy is always accepted.
