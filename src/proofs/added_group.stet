@@ -49,10 +49,10 @@ proof fn sorting_keeps_one_more(
   claim has_one_more(sorted_more, sorted_fewer)
 
   if range_list(0, more.size).first_where(at => more[..at] + more[at + 1..] == fewer) is some(at) {
-    prove sorted_more.has(more[at])
     if sorted_more.find(more[at]) is some(place) {
       rest = sorted_more[..place] + sorted_more[place + 1..]
-      prove is_permutation(rest, sorted_fewer)
+
+      // Without the new key, both are the same keys in order, and there's only one such order.
       permutation_sorted(rest, sorted_fewer, is_less)
     }
   }
@@ -61,10 +61,6 @@ proof fn sorting_keeps_one_more(
 proof fn map_keeps_one_more<T: Exact, U: Exact>(more: [T], fewer: [T], f: fn(T) -> U) {
   require has_one_more(more, fewer)
   claim has_one_more(more.map(f), fewer.map(f))
-
-  if range_list(0, more.size).first_where(at => more[..at] + more[at + 1..] == fewer) is some(at) {
-    prove more.map(f)[..at] + more.map(f)[at + 1..] == fewer.map(f)
-  }
 }
 
 proof fn joining_keeps_one_more(above: [Line], more: [Line], fewer: [Line], below: [Line]) {
@@ -91,10 +87,6 @@ proof fn field_gains_a_line(after: Field, before: Field) {
     fewer.groups.map(group => group.tokens),
     tokens => layout.sort_key(Group { tokens }),
   )
-  prove more.groups.map(group => group.tokens).map(tokens => layout.sort_key(Group { tokens }))
-    == keys(more.groups)
-  prove fewer.groups.map(group => group.tokens).map(tokens => layout.sort_key(Group { tokens }))
-    == keys(fewer.groups)
 
   more_keys = keys(layout.sorted(more).groups)
   fewer_keys = keys(layout.sorted(fewer).groups)
@@ -129,7 +121,6 @@ proof fn stanza_in_three(stanza: Stanza, j: Int) {
       + field_lines(stanza.fields[j])
       + stanza.fields[j + 1..].flat_map(field_lines)
 
-  flat_map_join(stanza.fields[..j + 1], stanza.fields[j + 1..], field_lines)
   flat_map_join(stanza.fields[..j], [stanza.fields[j]], field_lines)
 }
 
@@ -149,7 +140,6 @@ proof fn file_gains_a_line(after: [Stanza], before: [Stanza], i: Int, j: Int) {
     )
   } else {
     fields = before[i].fields
-    prove after[i].fields[..j] == fields[..j] and after[i].fields[j + 1..] == fields[j + 1..]
     stanza_in_three(after[i], j)
     stanza_in_three(before[i], j)
     other_lines_stay(
@@ -160,7 +150,6 @@ proof fn file_gains_a_line(after: [Stanza], before: [Stanza], i: Int, j: Int) {
     )
 
     if i > 0 {
-      prove after[..last] == before[..last]
       other_lines_stay(
         file_lines(before[..last]) + [Line.blank],
         stanza_lines(after[i]),
@@ -174,8 +163,6 @@ proof fn file_gains_a_line(after: [Stanza], before: [Stanza], i: Int, j: Int) {
 proof fn kind_of_file_stays(after: [Stanza], before: [Stanza], i: Int, j: Int) {
   require differ_only_at(after, before, i, j), after[i].fields[j].name == before[i].fields[j].name
   claim layout.is_binary_control(after) == layout.is_binary_control(before)
-
-  prove every k, field in before[i].fields { after[i].fields[k].name == field.name }
 }
 
 pub proof fn copy_gains_a_line(after: [Stanza], before: [Stanza], i: Int, j: Int) {

@@ -62,6 +62,4 @@ pub proof fn copy_stays(input: [u8], style: Style) {
   } by {
     stanza_stays(stanza, folding_of(stanzas, style))
   }
-
-  prove tidied_stanzas(once, style) == once
 }
