@@ -16,8 +16,28 @@ With no file, or with `-`, it reads standard input:
     <stdin>:2: Package must fit on one line, so it can't be continued
     <stdin>:3: expected ',' or '|', but found 'd'
 
-With no option it takes one file at most, and no folder. To replace a file, use `--write`, since
-`> control` would empty the file before it's read.
+With no option, or just `--tall`, it takes one file at most, and no folder. To replace a file, use
+`--write`, since `> control` would empty the file before it's read.
+
+## One dependency to a line
+With `--tall`, a list's name stands alone, and each group follows on its own line and ends in a
+comma, however short the list is. So a commit that adds a dependency shows one line.
+
+    $ printf 'Depends: libc6(>=2.36), foo|bar\n' | tmp/main --tall
+    Depends:
+     foo | bar,
+     libc6 (>= 2.36),
+
+An empty list is still just its name. The order, the spacing, the comments and the mistakes are the
+same as without it. Give it alone, or before or after one of `--check`, `--diff` and `--write`,
+which then go by the tall copy, as in `controlfmt --check --tall .`
+
+dpkg-deb refuses a tall list, so `--tall` makes no difference to the lists that it would read:
+- those in a binary package's control file, such as DEBIAN/control, which is any file whose first
+  stanza has a Package
+- those such as `XB-Depends`, whose lines dpkg copies into a built file
+
+It applies to any other file, even a .dsc, though Policy only lets a debian/control fold its lists.
 
 ## Checking and rewriting trees
 A file is *untidy* if it's accepted and its copy differs from it in any byte. Give one of these
@@ -86,8 +106,8 @@ The first of these that applies:
 ## What it tidies
 - Dependency lists are sorted by their bytes, with `${variables}` last. A group of alternatives is
   sorted as a whole and keeps its order. Spacing is evened out, and spare commas are dropped.
-- A list goes on one line if that fits in 79 columns, and otherwise gets a line for each group.
-  Outside a debian/control it goes on one line however wide it is, as Policy asks.
+- Unless it's tall, a list goes on one line if that fits in 79 columns, and otherwise gets a line
+  for each group. Outside a debian/control it goes on one line however wide it is, as Policy asks.
 - A comment in a list moves with the group below it, and that list gets a line for each group.
 - A list such as `XB-Depends` is checked but not tidied, since dpkg copies its lines into a built
   file.
@@ -121,7 +141,7 @@ versions, `[architectures]` and `<profiles>`.
   read as a field named python3, as dpkg reads it, and isn't reported.
 
 ## What's proved, and what's tested
-Proved, for every input that fits in memory (it holds the whole file):
+Proved, for every input that fits in memory (it holds the whole file), with or without `--tall`:
 - **A forbidden continuation line is always reported.** The file is refused, and the line is named,
   if it follows a one-line field or no field. Which fields those are is proved against a second
   list. Below a line that can't be read, only that line is sure to be named.
@@ -129,16 +149,18 @@ Proved, for every input that fits in memory (it holds the whole file):
   dependency list has the same groups, each with its comments and with its alternatives in their
   order. Every other field has the same value, but for the spaces around it, and the same lines
   below it byte for byte, so a description keeps its lines and indentation. No comment is lost.
-- **Formatting the copy again changes nothing,** and a copy is never refused.
-- Every list that's tidied is sorted, and is spaced and folded as described above. So outside a
-  debian/control it's on one line, unless it has a comment.
+- **Formatting the copy again in the same style changes nothing,** and a copy is never refused.
+- Every list that's tidied is sorted, and is spaced and folded as described above. So without
+  `--tall`, outside a debian/control it's on one line, unless it has a comment. A binary package's
+  control file has the same copy with `--tall` as without.
+- **Adding a group to a tall list adds one line to the copy,** and changes no other, comments aside.
 - A file is accepted just when it has a field and passes the checks above. Which words count as a
   package name, a version, an architecture or a profile is only tested, since the claims ask the
   code.
-- With no option, an accepted file's whole copy goes to standard output, and nothing else does,
-  unless writing fails, which exits with 2. A refused file gets no copy, exits with 1, and has a
-  line printed for each mistake that was found, in the order of their lines. There's always at least
-  one.
+- With no option, or just `--tall`, an accepted file's whole copy goes to standard output, and
+  nothing else does, unless writing fails, which exits with 2. A refused file gets no copy, exits
+  with 1, and has a line printed for each mistake that was found, in the order of their lines.
+  There's always at least one.
 - **Only `--write` changes a file,** and only by asking the standard library to replace it with the
   copy of what was read from it. A tidy file, or one with mistakes, is never written.
 - **The options agree on which files are untidy.** Unless reading, writing or printing fails, each
@@ -149,7 +171,7 @@ Proved, for every input that fits in memory (it holds the whole file):
 
 The proofs stop at these, which are only tested:
 - That *all* of a refused file's other mistakes are found, and on the right lines: bad bytes,
-  repeated fields and broken dependencies.
+  repeated fields and broken dependencies. Also that `--tall` finds the same ones.
 - How each mistake is printed: its words, and that the number shown is the line that was found.
 - That the claims read the format as Debian does, and so that dpkg accepts a copy. They go by
   `src/format.stet` for what a file means, `src/grammar.stet` for which are valid, and
@@ -161,11 +183,11 @@ The proofs stop at these, which are only tested:
 
 The tests use examples, a model on generated files of every kind, and damaged files, whose meaning a
 separate reader compares before and after. Scripts check that dpkg's own parser reads the same
-meaning before and after, that dpkg-deb builds the same package, that the files which dpkg writes
-for a sample package are accepted, and that large files work. The options are compared with a model
-on generated trees, and `--write` meets a simulated kill, power loss, failing disk, editor or second
-run at each of its file operations. A script applies diffs with the real `patch`. No rule is left to
-a check at run time.
+meaning before and after, that dpkg-deb builds the same package, and that large files work, all in
+both styles, and that the files which dpkg writes for a sample package are accepted. The options are
+compared with a model on generated trees, and `--write` meets a simulated kill, power loss, failing
+disk, editor or second run at each of its file operations. A script applies diffs with the real
+`patch`. No rule is left to a check at run time.
 
 To read the claims, start with `tidy` in `src/control.stet`, `src/promises.stet`, `src/main.stet`
 and `src/batch.stet`. The lemmas are in `src/proofs/`. A change to a rule or to the layout has to be
