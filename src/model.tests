@@ -214,7 +214,11 @@ test "adding a group to a tall list adds one line, and changes no other" (
   for at in 0..=list.entries.size {
     entries = list.entries[..at] + [added] + list.entries[at..]
     after = tall_lines(ListField { ..tidied_list, entries })
-    expect List.filled_by(after.size, new => after[..new] + after[new + 1..]).has(before)
+    expect after.size == before.size + 1
+
+    var same = 0
+    while same < before.size and after[same] == before[same] { same += 1 }
+    expect after[same + 1..] == before[same..]
   }
 }
 
