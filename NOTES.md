@@ -51,6 +51,7 @@
 - A repeated dependency is kept, and only a tall list has a comma after its last group.
 - A comment in the middle of a group goes above it. One that no group follows stays below the list.
 - The message for a forbidden continuation line quotes at most 80 bytes of the field's name.
+- The message for an unknown option suggests any that it resembles, which may be `--tall`.
 - Two names are the same file if they have the same real path. Hard links count as separate files,
   and `--write` parts them.
 - Only a regular file counts as a folder's debian/control. A folder whose debian or debian/control
