@@ -141,41 +141,49 @@ versions, `[architectures]` and `<profiles>`.
   read as a field named python3, as dpkg reads it, and isn't reported.
 
 ## What's proved, and what's tested
-Proved, for every input that fits in memory (it holds the whole file), with or without `--tall`:
-- **A forbidden continuation line is always reported.** The file is refused, and the line is named,
-  if it follows a one-line field or no field. Which fields those are is proved against a second
-  list. Below a line that can't be read, only that line is sure to be named.
-- **Tidying never changes meaning.** The copy has the same stanzas and fields in the same order. A
-  dependency list has the same groups, each with its comments and with its alternatives in their
-  order. Every other field has the same value, but for the spaces around it, and the same lines
-  below it byte for byte, so a description keeps its lines and indentation. No comment is lost.
+These are proved for every file that fits in memory, with or without `--tall`.
+
+About a file and its copy:
+- **A forbidden continuation line is always reported.** If an indented line follows a one-line
+  field, or no field, the file is refused and that line is among its mistakes. Below a line that
+  can't be read at all, only the unreadable line is sure to be named.
+- **Tidying never changes what the file says.** Stanzas and fields keep their order, and no comment
+  is lost. A dependency list has the same groups, each with its comments and with its alternatives
+  in their order. Any other field keeps its value and the lines below it, so a description keeps
+  its lines and indentation. The spaces around a value may change, and CR LF becomes LF.
 - **Formatting the copy again in the same style changes nothing,** and a copy is never refused.
-- Every list that's tidied is sorted, and is spaced and folded as described above. So without
-  `--tall`, outside a debian/control it's on one line, unless it has a comment. A binary package's
-  control file has the same copy with `--tall` as without.
 - **Adding a group to a tall list adds one line to the copy,** and changes no other, comments aside.
-- A file is accepted just when it has a field and passes the checks above. Which words count as a
-  package name, a version, an architecture or a profile is only tested, since the claims ask the
-  code.
-- With no option, or just `--tall`, an accepted file's whole copy goes to standard output, and
-  nothing else does, unless writing fails, which exits with 2. A refused file gets no copy, exits
-  with 1, and has a line printed for each mistake that was found, in the order of their lines.
-  There's always at least one.
-- **Only `--write` changes a file,** and only by asking the standard library to replace it with the
-  copy of what was read from it. A tidy file, or one with mistakes, is never written.
-- **The options agree on which files are untidy.** Unless reading, writing or printing fails, each
-  untidy file, and no other, gets its name or the diff to its copy printed, or is replaced.
-- Every file that was found is handled, whatever becomes of the others, and the exit code goes by
-  how they ended, in the order above.
+- Lists are sorted, spaced and folded as described above. A binary package's control file gets the
+  same copy with `--tall` as without.
+- A file is accepted if it has a field and passes the checks above, and is refused otherwise.
+
+About the command:
+- With no option, or just `--tall`, an accepted file's whole copy is all that goes to standard
+  output. If printing fails, it exits with 2. A refused file gets no copy and exits with 1. Each
+  mistake that was found is printed, in the order of the lines, and there's always at least one.
+- **Only `--write` changes a file,** and only by replacing it with its copy. A tidy file, or one
+  with mistakes, is never written.
+- **The options agree on which files are untidy.** Each untidy file gets its name printed, its diff
+  printed, or is replaced, unless reading, writing or printing fails.
+- Every file that was found is handled, whatever becomes of the others, and the exit code is the
+  first in the table above that applies to any of them.
 - No input makes it panic, and tidying always ends.
 
-The proofs stop at these, which are only tested:
-- That *all* of a refused file's other mistakes are found, and on the right lines: bad bytes,
-  repeated fields and broken dependencies. Also that `--tall` finds the same ones.
-- How each mistake is printed: its words, and that the number shown is the line that was found.
-- That the claims read the format as Debian does, and so that dpkg accepts a copy. They go by
-  `src/format.stet` for what a file means, `src/grammar.stet` for which are valid, and
-  `src/layout.stet` for what a copy looks like.
+**It isn't proved that dpkg builds the same package from a copy.** The proofs go by this project's
+own account of the format, and only tests compare that with dpkg. Two rare exceptions are known, and
+REVIEWS.md has the details:
+- dpkg merges some entries for one package differently once they're sorted. The copy of
+  `Conflicts: foo:i386, foo (<< 2)` builds a package that conflicts with every foo.
+- Folding a list also changes any field that quotes it, as by `${S:Build-Depends}`. That can alter a
+  description, or stop the build.
+
+These too are only tested:
+- Which words count as a package name, a version, an architecture or a profile.
+- That *all* of a refused file's bad bytes, repeated fields and broken dependencies are found, on
+  the right lines, and that `--tall` finds the same ones.
+- The text of each message, including the file name and line number that it shows.
+- That `--check`, `--diff` and `--write` print every mistake that was found, and put nothing on
+  standard output but the untidy files' names or diffs.
 - Which files a path stands for, in what order and under what names, and how a name is printed.
 - That a replacement is all or nothing, keeps permissions and links, and leaves no other file.
 - That `patch` applies a diff. The diff library proves that its hunks lead to the copy.
@@ -189,6 +197,8 @@ compared with a model on generated trees, and `--write` meets a simulated kill, 
 disk, editor or second run at each of its file operations. A script applies diffs with the real
 `patch`. No rule is left to a check at run time.
 
-To read the claims, start with `tidy` in `src/control.stet`, `src/promises.stet`, `src/main.stet`
-and `src/batch.stet`. The lemmas are in `src/proofs/`. A change to a rule or to the layout has to be
-made both in the code and in whichever of the three files above describes it.
+To read the claims, start with `tidy` in `src/control.stet`, and then `src/promises.stet`,
+`src/main.stet` and `src/batch.stet`. The lemmas are in `src/proofs/`. The claims go by
+`src/format.stet` for what a file means, `src/grammar.stet` for which files are valid, and
+`src/layout.stet` for what a copy looks like. A change to a rule or to the layout has to be made
+both in the code and in whichever of those three describes it.
