@@ -62,3 +62,60 @@ README.md or NOTES.md names each of these, so none is counted as a bug.
   edited. No bytes were lost. Owners, extended attributes, hard links and 255-byte names.
 - Paths: nested packages, links (named, dangling and looping), `..`, odd characters, the same file
   twice, and folders too deep to name. Wrong options, and closed standard streams.
+
+## 2027-01-06, a second look, of 68cf3ea
+The code is as it was for the review above, so both of its bugs are still open. No new kind of bug
+was found. But bug 1 reaches further than it says, so a fix for just its inputs would leave these.
+They're rare too, go in the same debian/control, and were built with dpkg 1.21.22. Each time,
+`controlfmt --write .` exited with 0 and no message, and dpkg gave no warning about the list.
+
+### Bug 1, with a build profile: the source package conflicts with every version
+- **Input:** add `Build-Conflicts: foo <stage1>, foo (<< 2)` to the first stanza, and run
+  `dpkg-source --build .` before and after.
+- **Right answer:** a copy that builds the same .dsc (rule 7). The file's has
+  `Build-Conflicts: foo <stage1>`, so an ordinary build may have foo 2 installed.
+- **What it did:** wrote `Build-Conflicts: foo (<< 2), foo <stage1>`, whose .dsc has
+  `Build-Conflicts: foo`. That rules out every foo in every build. The same happens with `--tall`,
+  with `<!nocheck>`, and to Build-Conflicts-Indep.
+
+### Bug 1, with no qualifier or profile: a package stops providing a version
+- **Input:** add `Provides: foo (= 2), foo (= 1), foo` to the second stanza.
+- **Right answer:** a copy that builds `Provides: foo, foo (= 1)`, as the file does (rule 7).
+- **What it did:** wrote `Provides: foo, foo (= 1), foo (= 2)`, which builds `Provides: foo`. That
+  no longer satisfies another package's `Depends: foo (= 1)`.
+
+Replaces has the first review's form of it: the copy of `Replaces: foo:i386, foo (<< 2)` builds
+`Replaces: foo`, so the package may overwrite the files of any foo.
+
+### More gaps that could hurt a user, for the owner to decide
+None is counted as a bug, since each follows from a rule in README.md or ends in an error.
+- **A URL that ends a description and has lost its indentation passes, and is altered.** `--write`
+  turns `https://example.org/x` into `https: //example.org/x`, and `--check` then exits with 0.
+  dpkg drops the line with a warning, before and after. README.md gives this limit only for
+  dependencies.
+- **A comment that heads several dependencies ends up over the wrong ones.** The lines `# Tools`,
+  `z`, `y`, `# Tests`, `b`, `a` of a list become `a`, `# Tests`, `b`, `y`, `# Tools`, `z`. No
+  comment is lost, but y now reads as a test dependency, and a doesn't.
+- **`patch -p1` can't apply a diff for an absolute path,** even one below the current folder, as in
+  `controlfmt --diff "$PWD/team"`. Nor can it for a linked folder that leads out of the current one.
+  Either way it says that it can't find the file.
+- **`--write` refuses my own file if its mode is 664 and I'm not in its group.** It says why, exits
+  with 2 and leaves the file alone. With mode 644 it's rewritten, and gets my group. README.md only
+  asks that I may write the file and its folder, and doesn't mention groups.
+
+### What was tried, and held
+- 30,000 generated lists of two or three groups that name the same packages, with versions,
+  architectures and profiles, put through dpkg's own simplifier before and after. That found the
+  cases above. No Depends or Build-Depends changed in what satisfies it. Tall Built-Using lists,
+  and tall lists whose variables are empty, build as before.
+- Refused permissions, with root's capabilities dropped: unreadable and read-only files and folders
+  among good ones. Each was named, the rest were handled, and the exit code was 2. Access lists are
+  kept, and a folder's default one isn't picked up.
+- `--write` on locked files, beside an editor's backups, and stopped by SIGINT, SIGTERM and SIGHUP.
+  No bytes were lost, and the next run removed the hidden file.
+- Slow, non-blocking pipes on all three streams, and several pipes as paths. An empty path, `/./`
+  before a link, names that differ only in bytes that aren't UTF-8, and a package 900 folders deep.
+  `git apply` takes the diffs too.
+- Other large shapes: 500,000 fields in a stanza, as many comments, variables or profiles in a list,
+  one huge group among 50,000 small ones, and a description of 2,000,000 lines. Each took under a
+  second and 240 MB, with `--tall` and with `--diff`.
