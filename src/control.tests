@@ -263,3 +263,75 @@ test "nor is a list that dpkg copies into a built file" {
   expect tidied("Source: s\n\nPackage: p\nXB-Depends: z,a\nBreaks: b\n", :tall)
     == "Source: s\n\nPackage: p\nXB-Depends: z,a\nBreaks:\n b,\n"
 }
+
+// dpkg merges the entries for one package from left to right, so their order decides what's built.
+test "in a list with no alternatives, the entries for one package keep their order" {
+  list = each(
+    "Conflicts: foo:i386, foo (<< 2)\n",
+    "Breaks: foo:any, foo (<< 2)\n",
+    "Replaces: foo:i386, foo (<< 2)\n",
+    "Build-Conflicts: foo <stage1>, foo (<< 2)\n",
+    "Provides: foo (= 2), foo (= 1), foo\n",
+  )
+  expect tidied(list) == list
+}
+
+test "such a list is sorted by name alone, and any other by all of its bytes" {
+  input = """
+    Source: ss
+    Homepage:https://example.org/x
+    Build-Conflicts: foo <stage1>, bar, foo (<< 2)
+
+    Package: pp
+    Depends: python3:any, foo (>= 1), python3-six, foo (<< 2)
+    Conflicts: foo:i386, foo (<< 2)
+    Provides: foo (= 2), foo (= 1), baz, foo
+
+    """
+  expect tidied(input) == """
+    Source: ss
+    Homepage: https://example.org/x
+    Build-Conflicts: bar, foo <stage1>, foo (<< 2)
+
+    Package: pp
+    Depends: foo (<< 2), foo (>= 1), python3-six, python3:any
+    Conflicts: foo:i386, foo (<< 2)
+    Provides: baz, foo (= 2), foo (= 1), foo
+
+    """
+}
+
+test "a tall list with no alternatives is sorted by name too, with variables last" {
+  input = """
+    Source: ss
+
+    Package: pp
+    Breaks: $\{x:Z}, foo-data, foo:any,
+    # too old
+     foo(<<2), $\{x:A}, bar
+    Replaces: foo:i386, foo (<< 2)
+
+    """
+  expect tidied(input, :tall) == """
+    Source: ss
+
+    Package: pp
+    Breaks:
+     bar,
+     foo:any,
+    # too old
+     foo (<< 2),
+     foo-data,
+     $\{x:A},
+     $\{x:Z},
+    Replaces:
+     foo:i386,
+     foo (<< 2),
+
+    """
+}
+
+test "a colon inside a variable is part of the name, and one after it isn't" {
+  expect tidied(`Breaks: ${x:Z}:any, l${x:Z}, ${x:Z}, l${x:A}-b, l${x:A}:any, l${x:A}, ${x:A}`)
+    == `Breaks: l${x:A}:any, l${x:A}, l${x:A}-b, l${x:Z}, ${x:A}, ${x:Z}:any, ${x:Z}` + "\n"
+}
