@@ -196,6 +196,20 @@ pub spec fn read_tokens(text: [u8]) -> [[u8]] {
 // What lies between two commas, with the comments that are just above it or in the middle of it.
 pub spec data Group { comments: List<List<u8>> = [], tokens: List<List<u8>> = [] }
 
+// Says whether a variable is still open at the end of this part of a word.
+pub spec fn ends_in_variable(text: [u8]) -> Bool {
+  last = text.last() else return false
+  last == '{' or (last != '}' and ends_in_variable(text[..text.size - 1]))
+}
+
+// The name of the group's first package. Its qualifier starts at a colon that's in no variable.
+pub spec fn Group.package_name(self) -> [u8] {
+  word = @tokens.first() else return ""
+  end = range_list(0, word.size)
+    .find_where(at => word[at] == ':' and not ends_in_variable(word[..at]))
+  word[..end else word.size]
+}
+
 pub spec data DependencyList { groups: List<Group>, comments_below: List<List<u8>> }
 
 // `comments` are those that no token has followed yet.

@@ -37,6 +37,26 @@ pub proof fn meaning_is_kept(input: [u8], style: Style) {
   if format.is_readable(input) { reading_files.copy_reads_back(input, style) }
 }
 
+spec fn entries_for(package: [u8], field: Field) -> [format.Group] {
+  format.read_list(field).groups.filter(group => group.package_name() == package)
+}
+
+// In a list that allows no alternatives, dpkg merges the entries for one package from left to
+// right, so their order is part of the meaning. A copy keeps it.
+pub proof fn entries_keep_their_order(input: [u8], style: Style, package: [u8]) {
+  claim if control.tidy(input, style) returns output {
+    every i, stanza in format.read(input) {
+      every j, field in stanza.fields {
+        if format.list_kind(field.name) is some(:packages | :exact_packages) {
+          entries_for(package, format.read(output)[i].fields[j]) == entries_for(package, field)
+        }
+      }
+    }
+  }
+
+  if format.is_readable(input) { reading_files.copy_reads_back(input, style) }
+}
+
 // Every dependency list in a copy is in order, unless it's one that's only checked.
 pub proof fn lists_are_sorted(input: [u8], style: Style) {
   claim if control.tidy(input, style) returns output {
