@@ -12,6 +12,7 @@
 ## Rules that must always hold
 1. A continuation line where none is allowed is always reported, with its line number.
 2. No dependency is lost, added or altered, and alternatives stay together in the order I wrote them.
+   In a list that allows no alternatives, the entries for one package keep their order too.
 3. A description keeps its lines and their indentation.
 4. Every stanza and field stays, in its order, and no comment is lost.
 5. Formatting the output again changes nothing.

@@ -106,6 +106,9 @@ The first of these that applies:
 ## What it tidies
 - Dependency lists are sorted by their bytes, with `${variables}` last. A group of alternatives is
   sorted as a whole and keeps its order. Spacing is evened out, and spare commas are dropped.
+- A list that allows no alternatives, such as Conflicts, is sorted by the package's name alone,
+  without its qualifier, version, architectures or profiles. A colon inside a variable is part of
+  the name. The entries for one package keep their order, since dpkg merges them from left to right.
 - Unless it's tall, a list goes on one line if that fits in 79 columns, and otherwise gets a line
   for each group. Outside a debian/control it goes on one line however wide it is, as Policy asks.
 - A comment in a list moves with the group below it, and that list gets a line for each group.
@@ -151,6 +154,7 @@ About a file and its copy:
   is lost. A dependency list has the same groups, each with its comments and with its alternatives
   in their order. Any other field keeps its value and the lines below it, so a description keeps
   its lines and indentation. The spaces around a value may change, and CR LF becomes LF.
+- In a list that allows no alternatives, **the entries for one package keep their order.**
 - **Formatting the copy again in the same style changes nothing,** and a copy is never refused.
 - **Adding a group to a tall list adds one line to the copy,** and changes no other, comments aside.
 - Lists are sorted, spaced and folded as described above. A binary package's control file gets the

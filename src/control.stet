@@ -159,7 +159,7 @@ fn tidy_field(field: Field, folding: Folding, edit found: List<Problem>) -> List
   match fields.kind_of(field.name) {
     :relationship(kind) => {
       var list = dependencies.parse(field, kind, edit found)
-      list.sort()
+      list.sort(kind)
       list.lines(field.name, folding)
     }
     :copied_list(kind) => {

@@ -26,7 +26,7 @@ pub data DependencyList {
 pub data Group {
   comments: List<Str>,  // Those just above the group, or in the middle of it.
   alternatives: List<Relation>,
-}
+} where not alternatives.is_empty()
 
 spec fn texts(comments: [Str]) -> [[u8]] { comments.map(comment => comment.bytes) }
 
@@ -144,26 +144,32 @@ fn Group.text(self) -> Text {
   parts.join(" | ")
 }
 
-// Substitution variables go last, as is the custom.
-fn Group.sort_key(self) -> (Bool, Text) {
-  claim if @is_well_formed() { result == layout.sort_key(@meaning()) }
+// Substitution variables go last, as is the custom. Where there can be no alternatives, dpkg merges
+// the entries for one package from left to right, so those have to tie, and keep their order.
+fn Group.sort_key(self, kind: ListKind) -> (Bool, Text) {
+  claim if @is_well_formed() { result == layout.sort_key(@meaning(), kind) }
 
-  text = @text()
+  text: Text = if kind.allows_alternatives {
+    @text()
+  } else {
+    words.package_name(@alternatives[0].package)
+  }
+
   (words.starts_with_variable(text), text)
 }
 
-pub fn DependencyList.sort(edit self) {
+pub fn DependencyList.sort(edit self, kind: ListKind) {
   // Groups only move as wholes, so none is lost, repeated, split or reordered inside.
   claim is_permutation(@groups, old @groups)
   claim @comments_below == old @comments_below
   claim if (old self).is_well_formed() {
-    @is_well_formed() and @meaning() == layout.sorted((old self).meaning())
+    @is_well_formed() and @meaning() == layout.sorted((old self).meaning(), kind)
   }
 
   spec unsorted = @groups
-  @groups.sort_by(group => group.sort_key())
+  @groups.sort_by(group => group.sort_key(kind))
   proof if every group in unsorted { group.is_well_formed() } {
-    stable_sort_follows_layout(@groups, unsorted)
+    stable_sort_follows_layout(@groups, unsorted, kind)
   }
 }
 

@@ -202,13 +202,15 @@ pub spec fn ends_in_variable(text: [u8]) -> Bool {
   last == '{' or (last != '}' and ends_in_variable(text[..text.size - 1]))
 }
 
-// The name of the group's first package. Its qualifier starts at a colon that's in no variable.
-pub spec fn Group.package_name(self) -> [u8] {
-  word = @tokens.first() else return ""
+// A qualifier starts at a colon that's in no variable.
+pub spec fn without_qualifier(word: [u8]) -> [u8] {
   end = range_list(0, word.size)
     .find_where(at => word[at] == ':' and not ends_in_variable(word[..at]))
   word[..end else word.size]
 }
+
+// The name of the group's first package.
+pub spec fn Group.package_name(self) -> [u8] { without_qualifier(@tokens.first() else "") }
 
 pub spec data DependencyList { groups: List<Group>, comments_below: List<List<u8>> }
 

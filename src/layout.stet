@@ -1,6 +1,7 @@
 // How a tidied copy is laid out, written for the claims. Like format.stet, it isn't built.
 import ./control { Style }
 import ./dependencies { Folding }
+import ./fields { ListKind }
 import ./format { DependencyList, Field, Group, Line, Stanza }
 
 // ## Groups
@@ -23,30 +24,37 @@ pub spec fn spaced(tokens: [[u8]]) -> [u8] {
 
 // ## Lists
 
-// Groups are sorted by their bytes, with substitution variables last.
-pub spec fn sort_key(group: Group) -> (Bool, [u8]) {
-  text = spaced(group.tokens)
+// Groups are sorted by their bytes, with substitution variables last. In a list that allows no
+// alternatives, only the package's name counts.
+pub spec fn sort_key(group: Group, kind: ListKind) -> (Bool, [u8]) {
+  text = if kind == :choices { spaced(group.tokens) } else { group.package_name() }
   (text.starts_with("$\{"), text)
 }
 
-pub spec fn comes_before(a: Group, b: Group) -> Bool { sort_key(a) < sort_key(b) }
+pub spec fn comes_before(a: Group, b: Group, kind: ListKind) -> Bool {
+  sort_key(a, kind) < sort_key(b, kind)
+}
+
+pub spec fn is_sorted(groups: [Group], kind: ListKind) -> Bool {
+  groups.sorted((a, b) => comes_before(a, b, kind))
+}
 
 // The positions of the first `count` groups, in the order that they're written in. This is an
 // insertion sort, so groups that tie keep their order.
-pub spec fn order(groups: [Group], count: Int) -> [Int] {
+pub spec fn order(groups: [Group], count: Int, kind: ListKind) -> [Int] {
   require 0 <= count <= groups.size
   decreases count
   claim result.size == count and every position in result { 0 <= position < count }
 
   if count == 0 { return [] }
-  earlier = order(groups, count - 1)
-  at = earlier.find_where(position => comes_before(groups[count - 1], groups[position]))
+  earlier = order(groups, count - 1, kind)
+  at = earlier.find_where(position => comes_before(groups[count - 1], groups[position], kind))
     else count - 1
   earlier[..at] + [count - 1] + earlier[at..]
 }
 
-pub spec fn sorted(list: DependencyList) -> DependencyList {
-  groups = order(list.groups, list.groups.size).map(position => list.groups[position])
+pub spec fn sorted(list: DependencyList, kind: ListKind) -> DependencyList {
+  groups = order(list.groups, list.groups.size, kind).map(position => list.groups[position])
   DependencyList { ..list, groups }
 }
 
@@ -84,7 +92,8 @@ pub spec fn list_field(name: [u8], list: DependencyList, folding: Folding) -> Fi
 
 pub spec fn tidied_field(field: Field, folding: Folding) -> Field {
   if not format.is_tidied_list(field.name) { return field }
-  list_field(field.name, sorted(format.read_list(field)), folding)
+  kind = format.list_kind(field.name) else return field
+  list_field(field.name, sorted(format.read_list(field), kind), folding)
 }
 
 pub spec fn tidied_stanza(stanza: Stanza, folding: Folding) -> Stanza {

@@ -2,16 +2,18 @@
 // made of, and never by calling the code.
 import ./control { Style }
 
-table Package | untidy: Str                              | tidy: Str                                | is_exact: Bool {
-  plain       | "b"                                      | "b"                                      | true
-  longer      | "b-dev"                                  | "b-dev"                                  | true
-  capital     | "Z"                                      | "Z"                                      | true
-  wide        | "lib-with-a-name-that-fills-half-a-line" | "lib-with-a-name-that-fills-half-a-line" | true
-  exact       | `c(=${v})`                               | `c (= ${v})`                             | true
-  versioned   | "b(>=1:2-3)"                             | "b (>= 1:2-3)"                           | false
-  folded      | "a:any\n (\n\t<< 2\n )"                  | "a:any (<< 2)"                           | false
-  restricted  | "zlib[y  x]< !q p>  <n>"                 | "zlib [y x] <!q p> <n>"                  | true
-  variable    | `${misc:Depends}`                        | `${misc:Depends}`                        | true
+table Package    | named: Str                               | untidy: Str                              | tidy: Str                                | is_exact: Bool {
+  plain          | "b"                                      | "b"                                      | "b"                                      | true
+  longer         | "b-dev"                                  | "b-dev"                                  | "b-dev"                                  | true
+  capital        | "Z"                                      | "Z"                                      | "Z"                                      | true
+  wide           | "lib-with-a-name-that-fills-half-a-line" | "lib-with-a-name-that-fills-half-a-line" | "lib-with-a-name-that-fills-half-a-line" | true
+  exact          | "c"                                      | `c(=${v})`                               | `c (= ${v})`                             | true
+  qualified      | "b"                                      | "b:any"                                  | "b:any"                                  | true
+  versioned      | "b"                                      | "b(>=1:2-3)"                             | "b (>= 1:2-3)"                           | false
+  folded         | "a"                                      | "a:any\n (\n\t<< 2\n )"                  | "a:any (<< 2)"                           | false
+  restricted     | "zlib"                                   | "zlib[y  x]< !q p>  <n>"                 | "zlib [y x] <!q p> <n>"                  | true
+  other_variable | `${misc:Breaks}`                         | `${misc:Breaks}:any`                     | `${misc:Breaks}:any`                     | true
+  variable       | `${misc:Depends}`                        | `${misc:Depends}`                        | `${misc:Depends}`                        | true
 }
 
 table Gap  | text: Str {
@@ -78,7 +80,7 @@ fn ListField.as_written(self) -> Text {
   "{"{@name.text}: {value}".trim()}\n{rest else ""}"
 }
 
-data Row { is_variable: Bool, text: Text, comments: Text }
+data Row { is_variable: Bool, key: Text, text: Text, comments: Text }
 
 fn ListField.tidy(self, start: Start, style: Style) -> Text {
   if @name == :copied { return @as_written() }
@@ -92,10 +94,12 @@ fn ListField.tidy(self, start: Start, style: Style) -> Text {
     }
 
     text = choices.map(choice => choice.package.tidy).join(" | ")
-    rows.push(Row { is_variable: choices[0].package == :variable, text, comments })
+    first = choices[0].package
+    key = if @name.has_alternatives { text[..] } else { first.named }
+    rows.push(Row { is_variable: first is :variable | :other_variable, key, text, comments })
   }
 
-  rows.sort_by(row => (row.is_variable, row.text[..]))
+  rows.sort_by(row => (row.is_variable, row.key[..]))
   one_line = "{@name.text}: {rows.map(row => row.text).join(", ")}"
   is_too_wide = one_line.size >= 80 and start.is_source
   list = if style == :tall and not start.is_binary {

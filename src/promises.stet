@@ -6,6 +6,7 @@ import ./layout
 import ./proofs/added_group
 import ./proofs/reading_files
 import ./proofs/second_run
+import ./proofs/sorting
 import ./proofs/valid_copy
 
 // Only a dependency list may change, and only in its spacing and the order of its groups. A group
@@ -55,6 +56,17 @@ pub proof fn entries_keep_their_order(input: [u8], style: Style, package: [u8]) 
   }
 
   if format.is_readable(input) { reading_files.copy_reads_back(input, style) }
+  prove every field: Field {
+    if format.list_kind(field.name) is some(kind) and kind != :choices {
+      sorting.entries_for(package, layout.sorted(format.read_list(field), kind).groups)
+        == entries_for(package, field)
+    }
+  } by {
+    groups = format.read_list(field).groups
+    if format.list_kind(field.name) is some(kind) and kind != :choices {
+      sorting.one_package_stays_in_order(groups, groups.size, kind, package)
+    }
+  }
 }
 
 // Every dependency list in a copy is in order, unless it's one that's only checked.
@@ -62,8 +74,10 @@ pub proof fn lists_are_sorted(input: [u8], style: Style) {
   claim if control.tidy(input, style) returns output {
     every stanza in format.read(output) {
       every field in stanza.fields {
-        not format.is_tidied_list(field.name)
-          or format.read_list(field).groups.sorted(layout.comes_before)
+        if format.is_tidied_list(field.name) {
+          format.list_kind(field.name) is some(kind)
+            and layout.is_sorted(format.read_list(field).groups, kind)
+        }
       }
     }
   }

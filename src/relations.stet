@@ -101,7 +101,7 @@ pub fn parse_alternatives(entry: [Token], kind: ListKind) -> List<Relation> {
   claim succeeds == grammar.is_valid_group(spellings(entry), kind)
 
   // Every token is kept, in its place.
-  claim if succeeds { spelling(result) == spellings(entry) }
+  claim if succeeds { result.size > 0 and spelling(result) == spellings(entry) }
   claim if succeeds {
     every relation in result { relation.is_well_formed() }
   }

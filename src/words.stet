@@ -1,4 +1,5 @@
 // Says which words are package names, versions, architectures and build profiles.
+import ./format
 import ./layout
 
 const name_bytes = ascii_set_where(c => c.is_letter() or c.is_digit() or c is '+' | '-' | '.')
@@ -46,6 +47,21 @@ pub fn is_package(word: Str) -> Bool {
   (name, qualifier) = filled.cut(':')
   if qualifier is some(text) and not is_name(text, architecture_bytes) { return false }
   is_name(name, name_bytes)
+}
+
+// Leaves out any qualifier. A colon inside a variable is part of the name.
+pub fn package_name(package: Str) -> Str {
+  claim result == format.without_qualifier(package)
+
+  var is_in_variable = false
+  for at, byte in package.bytes {
+    invariant is_in_variable == format.ends_in_variable(package.bytes[..at])
+
+    if byte == ':' and not is_in_variable { return package[..at] }
+    if byte is '{' | '}' { is_in_variable = byte == '{' }
+  }
+
+  package
 }
 
 // [epoch:]upstream[-revision], as in Policy 5.6.12.

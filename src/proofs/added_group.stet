@@ -1,19 +1,18 @@
 // A tall list that gains a group gains one line, and so does its file.
+import ../fields { ListKind }
 import ../format { DependencyList, Field, Group, Line, Stanza, read_list }
 import ../layout { comment_lines, field_lines, file_lines, stanza_lines }
 import ../promises { differ_only_at, gains_a_group, gains_a_line, has_one_more, uncommented }
-import ./sorting
+import ./sorting { in_order, inserted, place }
 
-// A group's sort key is all that its line depends on.
-type SortKey = (Bool, List<u8>)
+// A group's place and its line depend only on its tokens.
+spec fn bare(groups: [Group]) -> [Group] { groups.map(group => Group { tokens: group.tokens }) }
 
-spec fn line_of(key: SortKey) -> Line { :continuation(" " + key.1 + ",") }
-spec fn keys(groups: [Group]) -> [SortKey] { groups.map(group => layout.sort_key(group)) }
-spec fn is_less(a: SortKey, b: SortKey) -> Bool { a < b }
+spec fn line_of(group: Group) -> Line { :continuation(" " + layout.spaced(group.tokens) + ",") }
 
 proof fn each_group_has_a_line(groups: [Group], count: Int) {
   require 0 <= count <= groups.size
-  claim uncommented(layout.folded(groups, count, true)) == keys(groups)[..count].map(line_of)
+  claim uncommented(layout.folded(groups, count, true)) == bare(groups)[..count].map(line_of)
 
   if count > 0 {
     each_group_has_a_line(groups, count - 1)
@@ -23,38 +22,81 @@ proof fn each_group_has_a_line(groups: [Group], count: Int) {
 
 proof fn tall_lines(name: [u8], list: DependencyList) {
   claim uncommented(field_lines(layout.list_field(name, list, :tall)))
-    == [Line.field(name, "")] + keys(list.groups).map(line_of)
+    == [Line.field(name, "")] + bare(list.groups).map(line_of)
 
   each_group_has_a_line(list.groups, list.groups.size)
   prove uncommented(comment_lines(list.comments_below)) == []
 }
 
-proof fn keys_are_sorted(list: DependencyList) {
-  claim is_permutation(keys(layout.sorted(list).groups), keys(list.groups))
-  claim keys(layout.sorted(list).groups).sorted(is_less)
+proof fn comments_dont_count(groups: [Group], count: Int, kind: ListKind) {
+  require 0 <= count <= groups.size
+  claim layout.order(bare(groups), count, kind) == layout.order(groups, count, kind)
 
-  sorting.sorting_only_reorders(list)
-  permutation_map(layout.sorted(list).groups, list.groups, group => layout.sort_key(group))
+  if count > 0 { comments_dont_count(groups, count - 1, kind) }
 }
 
-proof fn sorting_keeps_one_more(
-  more: [SortKey],
-  fewer: [SortKey],
-  sorted_more: [SortKey],
-  sorted_fewer: [SortKey],
-) {
-  require has_one_more(more, fewer)
-  require is_permutation(sorted_more, more), sorted_more.sorted(is_less)
-  require is_permutation(sorted_fewer, fewer), sorted_fewer.sorted(is_less)
-  claim has_one_more(sorted_more, sorted_fewer)
+proof fn later_groups_dont_count(a: [Group], b: [Group], count: Int, kind: ListKind) {
+  require 0 <= count <= a.size, count <= b.size, a[..count] == b[..count]
+  claim in_order(a, count, kind) == in_order(b, count, kind)
+
+  if count > 0 {
+    later_groups_dont_count(a, b, count - 1, kind)
+    sorting.last_is_inserted(a, count, kind)
+    sorting.last_is_inserted(b, count, kind)
+  }
+}
+
+proof fn inserting_keeps_one_more(more: [Group], fewer: [Group], new: Group, kind: ListKind) {
+  require has_one_more(more, fewer), layout.is_sorted(more, kind)
+  claim has_one_more(inserted(more, new, kind), inserted(fewer, new, kind))
 
   if range_list(0, more.size).first_where(at => more[..at] + more[at + 1..] == fewer) is some(at) {
-    if sorted_more.find(more[at]) is some(place) {
-      rest = sorted_more[..place] + sorted_more[place + 1..]
-
-      // Without the new key, both are the same keys in order, and there's only one such order.
-      permutation_sorted(rest, sorted_fewer, is_less)
+    all = inserted(more, new, kind)
+    if place(more, new, kind) <= at {
+      prove place(fewer, new, kind) == place(more, new, kind)
+      prove all[..at + 1] + all[at + 2..] == inserted(fewer, new, kind)
+    } else {
+      prove place(fewer, new, kind) == place(more, new, kind) - 1
+      prove all[..at] + all[at + 1..] == inserted(fewer, new, kind)
     }
+  }
+}
+
+// The added group is at `at`. From there on, the same groups are inserted into both lists.
+proof fn order_keeps_one_more(more: [Group], fewer: [Group], at: Int, count: Int, kind: ListKind) {
+  require 0 <= at <= count < more.size, more[..at] + more[at + 1..] == fewer
+  decreases count
+  claim has_one_more(in_order(more, count + 1, kind), in_order(fewer, count, kind))
+
+  earlier = in_order(more, count, kind)
+  sorting.last_is_inserted(more, count + 1, kind)
+  if count == at {
+    later_groups_dont_count(more, fewer, count, kind)
+    all = inserted(earlier, more[at], kind)
+    new_place = place(earlier, more[at], kind)
+    prove all[..new_place] + all[new_place + 1..] == earlier
+  } else {
+    order_keeps_one_more(more, fewer, at, count - 1, kind)
+    sorting.last_is_inserted(fewer, count, kind)
+    inserting_keeps_one_more(earlier, in_order(fewer, count - 1, kind), more[count], kind)
+  }
+}
+
+proof fn sorting_keeps_one_more(more: DependencyList, fewer: DependencyList, kind: ListKind) {
+  require has_one_more(bare(more.groups), bare(fewer.groups))
+  claim has_one_more(
+    bare(layout.sorted(more, kind).groups),
+    bare(layout.sorted(fewer, kind).groups),
+  )
+
+  a = bare(more.groups)
+  b = bare(fewer.groups)
+  comments_dont_count(more.groups, a.size, kind)
+  comments_dont_count(fewer.groups, b.size, kind)
+  prove bare(layout.sorted(more, kind).groups) == in_order(a, a.size, kind)
+  prove bare(layout.sorted(fewer, kind).groups) == in_order(b, b.size, kind)
+  if range_list(0, a.size).first_where(at => a[..at] + a[at + 1..] == b) is some(at) {
+    order_keeps_one_more(a, b, at, b.size, kind)
   }
 }
 
@@ -85,20 +127,20 @@ proof fn field_gains_a_line(after: Field, before: Field) {
   map_keeps_one_more(
     more.groups.map(group => group.tokens),
     fewer.groups.map(group => group.tokens),
-    tokens => layout.sort_key(Group { tokens }),
+    tokens => Group { tokens },
   )
 
-  more_keys = keys(layout.sorted(more).groups)
-  fewer_keys = keys(layout.sorted(fewer).groups)
-  keys_are_sorted(more)
-  keys_are_sorted(fewer)
-  sorting_keeps_one_more(keys(more.groups), keys(fewer.groups), more_keys, fewer_keys)
-  map_keeps_one_more(more_keys, fewer_keys, line_of)
+  if format.list_kind(before.name) is some(kind) {
+    more_groups = bare(layout.sorted(more, kind).groups)
+    fewer_groups = bare(layout.sorted(fewer, kind).groups)
+    sorting_keeps_one_more(more, fewer, kind)
+    map_keeps_one_more(more_groups, fewer_groups, line_of)
 
-  tall_lines(after.name, layout.sorted(more))
-  tall_lines(before.name, layout.sorted(fewer))
-  first = Line.field(before.name, "")
-  joining_keeps_one_more([first], more_keys.map(line_of), fewer_keys.map(line_of), [])
+    tall_lines(after.name, layout.sorted(more, kind))
+    tall_lines(before.name, layout.sorted(fewer, kind))
+    first = Line.field(before.name, "")
+    joining_keeps_one_more([first], more_groups.map(line_of), fewer_groups.map(line_of), [])
+  }
 }
 
 proof fn other_lines_stay(above: [Line], after: [Line], before: [Line], below: [Line]) {

@@ -12,10 +12,11 @@ import ./sorting
 pub spec fn reads_back(tidied: Field, field: Field) -> Bool {
   if tidied.name != field.name or not is_writable_field(tidied) { return false }
   if not format.is_tidied_list(field.name) { return true }
+  kind = format.list_kind(field.name) else return true
 
   is_permutation(read_list(tidied).groups, read_list(field).groups)
-    and read_list(tidied).groups.sorted(layout.comes_before)
-    and read_list(tidied) == layout.sorted(read_list(field))
+    and layout.is_sorted(read_list(tidied).groups, kind)
+    and read_list(tidied) == layout.sorted(read_list(field), kind)
 }
 
 proof fn field_reads_back(field: Field, folding: Folding) {
@@ -23,8 +24,10 @@ proof fn field_reads_back(field: Field, folding: Folding) {
   claim reads_back(tidied_field(field, folding), field)
 
   reading_lists.list_is_writable(field)
-  sorting.sorting_only_reorders(read_list(field))
-  reading_lists.list_reads_back(field.name, layout.sorted(read_list(field)), folding)
+  if format.list_kind(field.name) is some(kind) {
+    sorting.sorting_only_reorders(read_list(field), kind)
+    reading_lists.list_reads_back(field.name, layout.sorted(read_list(field), kind), folding)
+  }
 }
 
 pub proof fn copy_reads_back(input: [u8], style: Style) {

@@ -1,15 +1,16 @@
 // Tidying a copy gives that copy.
 import ../control { Style }
 import ../dependencies { Folding }
+import ../fields { ListKind }
 import ../format { Field, Group, Stanza, read_list }
 import ../layout { folding_of, tidied_field, tidied_stanza, tidied_stanzas }
 import ./reading_files { reads_back }
 
-proof fn sorted_groups_stay(groups: [Group], count: Int) {
-  require 0 <= count <= groups.size, groups.sorted(layout.comes_before)
-  claim every i in 0..count { layout.order(groups, count)[i] == i }
+proof fn sorted_groups_stay(groups: [Group], count: Int, kind: ListKind) {
+  require 0 <= count <= groups.size, layout.is_sorted(groups, kind)
+  claim every i in 0..count { layout.order(groups, count, kind)[i] == i }
 
-  if count > 0 { sorted_groups_stay(groups, count - 1) }
+  if count > 0 { sorted_groups_stay(groups, count - 1, kind) }
 }
 
 proof fn field_stays(field: Field, folding: Folding) {
@@ -19,10 +20,10 @@ proof fn field_stays(field: Field, folding: Folding) {
 
   claim tidied_field(once, folding) == once
 
-  if format.is_tidied_list(field.name) {
+  if format.is_tidied_list(field.name) and format.list_kind(field.name) is some(kind) {
     list = read_list(once)
-    sorted_groups_stay(list.groups, list.groups.size)
-    prove layout.sorted(list) == list
+    sorted_groups_stay(list.groups, list.groups.size, kind)
+    prove layout.sorted(list, kind) == list
   }
 }
 
