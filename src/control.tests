@@ -335,3 +335,49 @@ test "a colon inside a variable is part of the name, and one after it isn't" {
   expect tidied(`Breaks: ${x:Z}:any, l${x:Z}, ${x:Z}, l${x:A}-b, l${x:A}:any, l${x:A}, ${x:A}`)
     == `Breaks: l${x:A}:any, l${x:A}, l${x:A}-b, l${x:Z}, ${x:A}, ${x:Z}:any, ${x:Z}` + "\n"
 }
+
+test "a list that another field quotes is left as it's written" {
+  input = """
+    Source: ss
+    Build-Depends:   bb,aa
+    Build-Depends-Indep: dd,cc
+
+    Package: pp
+    XB-Depends: $\{S:Build-Depends}
+    Suggests: zz, yy
+
+    """
+  expect tidied(input, :tall) == """
+    Source: ss
+    Build-Depends: bb,aa
+    Build-Depends-Indep:
+     cc,
+     dd,
+
+    Package: pp
+    XB-Depends: $\{S:Build-Depends}
+    Suggests:
+     yy,
+     zz,
+
+    """
+}
+
+test "a description can quote a wide list, and a comment can't" {
+  wide =
+    "zlib1g-dev,libxml2-dev, libssl-dev (>= 3.0), libcurl4-openssl-dev, debhelper-compat (= 13)"
+  package = """
+    Package: pp
+    Description: d
+    # Not $\{S:Build-Conflicts}.
+     Built with $\{S:Build-Depends}.
+
+    """
+  expect tidied("Source: ss\nbuild-depends: {wide}\nBuild-Conflicts: zz,yy\n\n{package}")
+    == "Source: ss\nbuild-depends: {wide}\nBuild-Conflicts: yy, zz\n\n{package}"
+}
+
+test "a quoted list is still checked" {
+  input = "Source: ss\nBuild-Depends: aa bb\n\nPackage: pp\nDepends: $\{S:Build-Depends}, cc\n"
+  expect problems_in(input) == [Problem { line: 2, reason: :unexpected("',' or '|'", "bb") }]
+}
