@@ -172,6 +172,36 @@ pub spec fn Stanza.has_repeated_field(self) -> Bool {
   }
 }
 
+// ## Quotes
+// dpkg replaces ${S:Build-Depends} by that field of the first stanza, with its line breaks.
+
+pub spec fn starts_with_quote(text: [u8], name: [u8]) -> Bool {
+  end = 4 + name.size
+  text.size > end
+    and text[..4] == "$\{S:"
+    and lower_case(text[4..end]) == lower_case(name)
+    and text[end] == '}'
+}
+
+pub spec fn has_quote(text: [u8], name: [u8]) -> Bool {
+  any at in 0..text.size { starts_with_quote(text[at..], name) }
+}
+
+pub spec fn Field.quotes(self, name: [u8]) -> Bool {
+  has_quote(@value, name)
+    or any line in @rest { line is :continuation(text) and has_quote(text, name) }
+}
+
+pub spec fn Stanza.quotes(self, name: [u8]) -> Bool {
+  any field in @fields { field.quotes(name) }
+}
+
+// Says whether the file quotes the field of this name in stanza i.
+pub spec fn is_quoted(stanzas: [Stanza], i: Int, name: [u8]) -> Bool {
+  stanzas.find_where(stanza => stanza.fields.size > 0) == i
+    and any stanza in stanzas { stanza.quotes(name) }
+}
+
 // ## Dependency lists
 
 pub const word_ends = ascii_set(" \t,|()[]<>=")

@@ -69,6 +69,21 @@ pub proof fn entries_keep_their_order(input: [u8], style: Style, package: [u8]) 
   }
 }
 
+// A quote stands for the same text in a copy as in its file, so the field that has it is built as
+// before.
+pub proof fn quoted_fields_stay(input: [u8], style: Style) {
+  spec stanzas = format.read(input)
+  claim if control.tidy(input, style) returns output {
+    every i, stanza in stanzas {
+      every j, field in stanza.fields {
+        if format.is_quoted(stanzas, i, field.name) { format.read(output)[i].fields[j] == field }
+      }
+    }
+  }
+
+  if format.is_readable(input) { reading_files.copy_reads_back(input, style) }
+}
+
 // Every dependency list in a copy is in order, unless it's one that's only checked.
 pub proof fn lists_are_sorted(input: [u8], style: Style) {
   claim if control.tidy(input, style) returns output {

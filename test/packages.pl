@@ -53,13 +53,18 @@ sub lists {
     return $text;
 }
 
-# Builds a package from a control file, and returns the groups in its lists.
+# Builds a package from a control file, and returns its fields, with each list's groups sorted.
 sub built_from {
     my ($path, $text) = @_;
     save($path, $text);
     run('dpkg-gencontrol') if $path eq 'debian/control';
     run('dpkg-deb --build -Znone debian/tmp ..');
-    return join ',', sort split /: |, |\n/, run("dpkg-deb --field ../foo_1.0_all.deb @list_names");
+
+    # dpkg-deb only evens out the spacing of fields that it's asked for by name.
+    my @names = grep { $_ ne 'Installed-Size' } run("cat $binary_path") =~ /^([-\w]+):/mg;
+    my $fields = run("dpkg-deb --field ../foo_1.0_all.deb @names");
+    $fields =~ s/^$_: \K(.*)/join ', ', sort split ', ', $1/me for @list_names;
+    return $fields;
 }
 
 sub check_same_package {
@@ -80,6 +85,21 @@ for my $count (2, 9) {
         check_same_package('debian/control', "$source\n$package" . lists($_, $count, $separator))
             for '', 'XB-';
     }
+}
+
+# So does one in which some kind of field quotes a list of the source package's, short or wide.
+my %quoting = (
+    'Build-Depends' => "XB-Depends: QUOTE\n",
+    'Build-Depends-Arch' => "Depends: zz,\n QUOTE | yy\n",
+    'Build-Depends-Indep' => " Built with QUOTE.\n",
+    'Build-Conflicts' => "XB-Note: a\n# b\n Not with QUOTE.\n",
+    'Build-Conflicts-Arch' => "Homepage: https://example.org/?QUOTE\n",
+    'Build-Conflicts-Indep' => "XB-Breaks: zz,\n QUOTE\n",
+);
+for my $name (sort keys %quoting) {
+    my $lines = $quoting{$name} =~ s/QUOTE/\${S:$name}/r;
+    check_same_package('debian/control', "$source$name: $_\n\n$package$lines")
+        for 'bb,aa', join ', ', map { "a-long-name-$_" } reverse 1 .. 9;
 }
 
 # Every kind of control file that dpkg writes is accepted. A binary-only rebuild has the most
