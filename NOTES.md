@@ -24,7 +24,7 @@
    bytes. After a `--write` that exits with 0, `--check` on the same paths exits with 0.
    With `--tall`, rules 5, 8 and 9 hold of the tall copy, when each command is given it.
 10. Comments aside, adding a group to a list that `--tall` lays out adds one line to the copy, and
-    changes no other.
+    changes no other, unless the group quotes a list, as by `${S:Build-Depends}`.
 
 ## Other rules that a user would notice
 - A dependency list may be folded in any kind of control file, though Policy 7.1 allows it only in a
@@ -43,6 +43,8 @@
 - A file counts as a debian/control if its first stanza has a Source, and no Package or Format.
 - A file counts as a binary package's if its first stanza has a Package, even if it lacks other
   fields that dpkg-deb needs, or has more stanzas.
+- The first stanza is the first that has a field. Its lists can be quoted in any kind of file, and
+  only by a capital S, as in dpkg: `${s:Build-Depends}` isn't a quote.
 - In a dependency, a package name may have capitals or be one character long, as dpkg allows.
 - A version has to start with a digit or a variable.
 - The obsolete operators `<` and `>` are reported and not rewritten, since they're often a slip.

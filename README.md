@@ -36,6 +36,7 @@ dpkg-deb refuses a tall list, so `--tall` makes no difference to the lists that 
 - those in a binary package's control file, such as DEBIAN/control, which is any file whose first
   stanza has a Package
 - those such as `XB-Depends`, whose lines dpkg copies into a built file
+- those that a field quotes, as by `${S:Build-Depends}`
 
 It applies to any other file, even a .dsc, though Policy only lets a debian/control fold its lists.
 
@@ -114,6 +115,9 @@ The first of these that applies:
 - A comment in a list moves with the group below it, and that list gets a line for each group.
 - A list such as `XB-Depends` is checked but not tidied, since dpkg copies its lines into a built
   file.
+- So is a list in the first stanza, if any line of any field's value quotes it as `${S:NAME}`, with
+  NAME in any capitals. That holds in both styles, with no message, even where tidying would do no
+  harm. A quote in a comment doesn't count.
 - One space follows a field's colon, and one empty line separates stanzas. Stanzas and fields keep
   their order, and the continuation lines of all other fields are copied exactly.
 
@@ -155,8 +159,10 @@ About a file and its copy:
   in their order. Any other field keeps its value and the lines below it, so a description keeps
   its lines and indentation. The spaces around a value may change, and CR LF becomes LF.
 - In a list that allows no alternatives, **the entries for one package keep their order.**
+- **A list that's quoted as `${S:NAME}` keeps its value and its lines,** like any other field.
 - **Formatting the copy again in the same style changes nothing,** and a copy is never refused.
 - **Adding a group to a tall list adds one line to the copy,** and changes no other, comments aside.
+  That doesn't cover a group that changes which lists are quoted.
 - Lists are sorted, spaced and folded as described above. A binary package's control file gets the
   same copy with `--tall` as without.
 - A file is accepted if it has a field and passes the checks above, and is refused otherwise.

@@ -7,6 +7,8 @@ import ./grammar
 import ./layout
 import ./lines
 import ./problems { Problem }
+import ./proofs/quoting
+import ./quotes
 import ./stanzas { Field, Stanza }
 
 // The problems are in the order of their lines.
@@ -85,6 +87,7 @@ fn tidy_stanzas(all_stanzas: [Stanza], style: Style, edit found: List<Problem>) 
   claim if found.size == old found.size { result == layout.written(layout.file_lines(tidied)) }
 
   folding = choose_folding(all_stanzas, style)
+  first = all_stanzas.find_where(stanza => not stanza.fields.is_empty())
   var output = ""
   for index, stanza in all_stanzas {
     invariant (old found).is_prefix_of(found)
@@ -97,15 +100,29 @@ fn tidy_stanzas(all_stanzas: [Stanza], style: Style, edit found: List<Problem>) 
       output == layout.written(layout.file_lines(tidied[..index]))
     }
 
+    // Only the first stanza's fields can be quoted.
+    quoted = if first == index { quotes.quoted_names(all_stanzas) } else { Set<List<u8>>() }
+    proof quoting.only_lists_count(
+      all_stanzas.map(each => each.meaning()),
+      index,
+      folding,
+      quoted.keys(),
+    )
     if index > 0 { output.add("\n") }
-    add_stanza(edit output, stanza, folding, edit found)
+    add_stanza(edit output, stanza, folding, quoted, edit found)
   }
 
   output
 }
 
-fn add_stanza(edit output: Text, stanza: Stanza, folding: Folding, edit found: List<Problem>) {
-  spec tidied = layout.tidied_stanza(stanza.meaning(), folding)
+fn add_stanza(
+  edit output: Text,
+  stanza: Stanza,
+  folding: Folding,
+  quoted: Set<List<u8>>,
+  edit found: List<Problem>,
+) {
+  spec tidied = layout.tidied_stanza(stanza.meaning(), folding, quoted.keys())
   claim (old found).is_prefix_of(found)
   claim if stanza.is_in_line_order() {
     (found.size == old found.size) == grammar.is_valid_stanza(stanza.meaning())
@@ -137,7 +154,7 @@ fn add_stanza(edit output: Text, stanza: Stanza, folding: Folding, edit found: L
         )
     }
 
-    field_lines = tidy_field(field, folding, edit found)
+    field_lines = tidy_field(field, folding, quoted, edit found)
     spec above = output
     for at, line in field_lines {
       invariant if found.size == old found.size {
@@ -149,20 +166,30 @@ fn add_stanza(edit output: Text, stanza: Stanza, folding: Folding, edit found: L
   }
 }
 
-fn tidy_field(field: Field, folding: Folding, edit found: List<Problem>) -> List<Text> {
-  claim (old found).is_prefix_of(found)
-  claim (found.size == old found.size) == grammar.is_valid_field(field.meaning())
-  claim if found.size == old found.size {
-    stanzas.spells(result, layout.field_lines(layout.tidied_field(field.meaning(), folding)))
+fn tidy_field(
+  field: Field,
+  folding: Folding,
+  quoted: Set<List<u8>>,
+  edit found: List<Problem>,
+) -> List<Text> {
+  spec tidied = if quoted.has(format.lower_case(field.name)) {
+    field.meaning()
+  } else {
+    layout.tidied_field(field.meaning(), folding)
   }
 
+  claim (old found).is_prefix_of(found)
+  claim (found.size == old found.size) == grammar.is_valid_field(field.meaning())
+  claim if found.size == old found.size { stanzas.spells(result, layout.field_lines(tidied)) }
+
   match fields.kind_of(field.name) {
-    :relationship(kind) => {
+    :relationship(kind) if not quoted.has(field.name.bytes.lower_ascii()) => {
       var list = dependencies.parse(field, kind, edit found)
       list.sort(kind)
       list.lines(field.name, folding)
     }
-    :copied_list(kind) => {
+    // dpkg copies the lines of these into a built file.
+    :relationship(kind) | :copied_list(kind) => {
       _ = dependencies.parse(field, kind, edit found)
       field.unchanged_lines()
     }

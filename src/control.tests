@@ -381,3 +381,27 @@ test "a quoted list is still checked" {
   input = "Source: ss\nBuild-Depends: aa bb\n\nPackage: pp\nDepends: $\{S:Build-Depends}, cc\n"
   expect problems_in(input) == [Problem { line: 2, reason: :unexpected("',' or '|'", "bb") }]
 }
+
+test "a list is quoted by any line of any value, in any capitals and in either style" {
+  quote = each(`${S:Breaks}`, `${S:bREAKS}`, `é$${S:${S:Breaks}}`, `${S:Depends}${S:Breaks}`)
+  other = each("X-Note: {quote}", "\nOther: a {quote} b", "\nDescription: d\n# c\n # {quote}")
+  text = "# top\n\n{each("Source", "Package")}: s\nBreaks: z,a\n{other}\n"
+  expect tidied(text, each(Style.all)) == text
+}
+
+test "a list can quote itself, or be quoted by a list that's tidied" {
+  expect tidied("Breaks: $\{S:Breaks},a\n") == "Breaks: $\{S:Breaks},a\n"
+  expect tidied("Depends: z|$\{S:Breaks},a\nBreaks: z,a\n")
+    == "Depends: a, z | $\{S:Breaks}\nBreaks: z,a\n"
+}
+
+test "nothing else is a quote" {
+  other =
+    each(`${s:Breaks}`, `${F:Breaks}`, `{S:Breaks}`, `${S:Breaks`, `${S: Breaks}`, `${S:Breaks2}`)
+  expect tidied("Breaks: z,a\nX-Note: {other}\n") == "Breaks: a, z\nX-Note: {other}\n"
+}
+
+test "only the first stanza's lists can be quoted" {
+  expect tidied("Breaks: z,a\n\nBreaks: z,a\nX-Note: $\{S:Breaks}\n")
+    == "Breaks: z,a\n\nBreaks: a, z\nX-Note: $\{S:Breaks}\n"
+}

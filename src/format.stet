@@ -35,6 +35,8 @@ pub spec fn list_kind(name: [u8]) -> ListKind? {
 
 // A list such as XB-Depends is only checked, since dpkg copies its lines into a built file.
 pub spec fn is_tidied_list(name: [u8]) -> Bool {
+  claim if result { is_plain_name(name) }
+
   list_kind(name) is not none and not is_user_defined(name)
 }
 
@@ -174,6 +176,11 @@ pub spec fn Stanza.has_repeated_field(self) -> Bool {
 
 // ## Quotes
 // dpkg replaces ${S:Build-Depends} by that field of the first stanza, with its line breaks.
+
+// Every list that's tidied has such a name.
+pub spec fn is_plain_name(name: [u8]) -> Bool {
+  every byte in name { byte is 'a'..='z' | 'A'..='Z' | '-' }
+}
 
 pub spec fn starts_with_quote(text: [u8], name: [u8]) -> Bool {
   end = 4 + name.size

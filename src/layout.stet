@@ -96,8 +96,26 @@ pub spec fn tidied_field(field: Field, folding: Folding) -> Field {
   list_field(field.name, sorted(format.read_list(field), kind), folding)
 }
 
-pub spec fn tidied_stanza(stanza: Stanza, folding: Folding) -> Stanza {
-  Stanza { ..stanza, fields: stanza.fields.map(field => tidied_field(field, folding)) }
+// `quoted` has the names, in lower case, of the fields that are left as they are.
+pub spec fn tidied_stanza(stanza: Stanza, folding: Folding, quoted: [[u8]]) -> Stanza {
+  fields = stanza.fields.map(field => if quoted.has(format.lower_case(field.name)) {
+    field
+  } else {
+    tidied_field(field, folding)
+  })
+
+  Stanza { ..stanza, fields }
+}
+
+pub spec fn quoted_names(stanzas: [Stanza], i: Int) -> [[u8]] {
+  require 0 <= i < stanzas.size
+  claim every field in stanzas[i].fields {
+    result.has(format.lower_case(field.name)) == format.is_quoted(stanzas, i, field.name)
+  }
+
+  stanzas[i].fields
+    .filter(field => format.is_quoted(stanzas, i, field.name))
+    .map(field => format.lower_case(field.name))
 }
 
 pub spec fn is_source_control(stanzas: [Stanza]) -> Bool {
@@ -119,7 +137,8 @@ pub spec fn folding_of(stanzas: [Stanza], style: Style) -> Folding {
 }
 
 pub spec fn tidied_stanzas(stanzas: [Stanza], style: Style) -> [Stanza] {
-  stanzas.map(stanza => tidied_stanza(stanza, folding_of(stanzas, style)))
+  range_list(0, stanzas.size)
+    .map(i => tidied_stanza(stanzas[i], folding_of(stanzas, style), quoted_names(stanzas, i)))
 }
 
 pub spec fn line_text(line: Line) -> [u8] {

@@ -20,8 +20,8 @@ import ./problems
 //
 // With --tall, a list's name stands alone, and each group follows on its own line and ends in a
 // comma. --check, --diff and --write then go by that copy. dpkg-deb refuses such a list, so --tall
-// makes no difference to a binary package's control file (one whose first stanza has a Package), or
-// to a list such as XB-Depends.
+// makes no difference to a binary package's control file (one whose first stanza has a Package), to
+// a list such as XB-Depends, or to one that a field quotes, as by ${S:Build-Depends}.
 //
 // Paths:
 // - A folder that has a debian/control stands for that file alone. Any other stands for what its

@@ -14,6 +14,7 @@ table Package    | named: Str                               | untidy: Str       
   restricted     | "zlib"                                   | "zlib[y  x]< !q p>  <n>"                 | "zlib [y x] <!q p> <n>"                  | true
   other_variable | `${misc:Breaks}`                         | `${misc:Breaks}:any`                     | `${misc:Breaks}:any`                     | true
   variable       | `${misc:Depends}`                        | `${misc:Depends}`                        | `${misc:Depends}`                        | true
+  quote          | `${S:build-depends-INDEP}`               | `${S:build-depends-INDEP}`               | `${S:build-depends-INDEP}`               | true
 }
 
 table Gap  | text: Str {
@@ -82,8 +83,8 @@ fn ListField.as_written(self) -> Text {
 
 data Row { is_variable: Bool, key: Text, text: Text, comments: Text }
 
-fn ListField.tidy(self, start: Start, style: Style) -> Text {
-  if @name == :copied { return @as_written() }
+fn ListField.tidy(self, start: Start, style: Style, is_quoted: Bool) -> Text {
+  if @name == :copied or is_quoted { return @as_written() }
 
   var rows = List<Row>()
   for index, entry in @entries {
@@ -96,7 +97,12 @@ fn ListField.tidy(self, start: Start, style: Style) -> Text {
     text = choices.map(choice => choice.package.tidy).join(" | ")
     first = choices[0].package
     key = if @name.has_alternatives { text[..] } else { first.named }
-    rows.push(Row { is_variable: first is :variable | :other_variable, key, text, comments })
+    rows.push(Row {
+      is_variable: first is :variable | :other_variable | :quote,
+      key,
+      text,
+      comments,
+    })
   }
 
   rows.sort_by(row => (row.is_variable, row.key[..]))
@@ -126,6 +132,7 @@ table Value | untidy: Str      | tidy: Str {
   empty     | " \t"            | ""
   tight     | "d"              | " d"
   list_like | "\t z|y,  a: é " | " z|y,  a: é"
+  quote     | `${S:DEPENDS}`   | ` ${S:DEPENDS}`
 }
 
 table KeptLine | text: Str {
@@ -134,16 +141,34 @@ table KeptLine | text: Str {
   verbatim     | "    Depends: é"
   tabbed       | "\t# text"
   comment      | "# comment "
+  quote        | ` See ${S:Breaks}, not ${s:Provides} or ${S:Provides.`
+  dead_quote   | `# ${S:Provides}`
 }
 
 data KeptField { name: KeptName, value: Value, rest: List<KeptLine> }
 
 fn KeptField.text(self, value: Str) -> Text {
-  rest = @rest.filter(line => @name.may_continue or line == :comment)
+  rest = @rest.filter(line => @name.may_continue or line is :comment | :dead_quote)
   "{@name.text}:{value}\n{rest.map(line => "{line.text}\n").join("")}"
 }
 
 type Field = list(ListField) | kept(KeptField)
+
+fn Field.name(self) -> Str {
+  match self {
+    :list(list) => list.name.text
+    :kept(kept) => kept.name.text
+  }
+}
+
+fn Field.quotes(self, name: ListName) -> Bool {
+  match self {
+    :list(list) => name == :build
+      and list.entries.any(entry => list.choices(entry).any(choice => choice.package == :quote))
+    :kept(kept) => (name == :depends and kept.value == :quote)
+      or (name == :breaks and kept.name.may_continue and kept.rest.has(:quote))
+  }
+}
 
 table Separator | text: Str {
   empty         | "\n"
@@ -152,6 +177,12 @@ table Separator | text: Str {
 }
 
 data Stanza { separator: Separator, has_comment: Bool, fields: List<Field> }
+
+// A stanza can only have each field once.
+fn Stanza.distinct_fields(self) -> List<Field> {
+  var names = Set<Text>()
+  @fields.filter(field => names.add(field.name()))
+}
 
 // The fields that a file starts with say what kind it is.
 table Start   | text: Str                  | is_source: Bool | is_binary: Bool {
@@ -165,6 +196,7 @@ table Start   | text: Str                  | is_source: Bool | is_binary: Bool {
 
 data File {
   start: Start,
+  continues_start: Bool,  // The first of the stanzas has no separator above it.
   stanzas: List<Stanza>,
   has_bom: Bool,
   has_crlf: Bool,
@@ -174,22 +206,29 @@ data File {
 test "a valid file is tidied as the model says, and only once" (file: File) {
   style = each(Style.all)
   var input: Text = file.start.text, expected: Text = file.start.text
-  for stanza in file.stanzas {
-    input.add(stanza.separator.text)
-    if stanza.has_comment or not stanza.fields.is_empty() { expected.add("\n") }
+  all_fields = file.stanzas.flat_map(stanza => stanza.distinct_fields())
+  for index, stanza in file.stanzas {
+    is_joined = index == 0 and file.continues_start
+    is_first = is_joined and file.start != :late_source
+    if not is_joined {
+      input.add(stanza.separator.text)
+      if stanza.has_comment or not stanza.fields.is_empty() { expected.add("\n") }
+    }
+
     if stanza.has_comment {
       input.add("# above\n")
       expected.add("# above\n")
     }
 
-    var names = Set<Text>()
-    for field in stanza.fields {
+    for field in stanza.distinct_fields() {
       (untidy, tidy) = match field {
-        :list(list) => (list.untidy(), list.tidy(file.start, style))
+        :list(list) => {
+          is_quoted = is_first and all_fields.any(other => other.quotes(list.name))
+          (list.untidy(), list.tidy(file.start, style, is_quoted))
+        }
         :kept(kept) => (kept.text(kept.value.untidy), kept.text(kept.value.tidy))
       }
 
-      if not names.add(tidy.cut(':').0) { continue }
       input.add(untidy)
       expected.add(tidy)
     }
@@ -203,9 +242,9 @@ test "a valid file is tidied as the model says, and only once" (file: File) {
   expect control.tidy(expected, style) == expected
 }
 
-// The copy's lines, comments aside.
+// The copy's lines, comments aside. The list isn't in the first stanza, so it can't quote itself.
 fn tall_lines(list: ListField) -> List<Text> {
-  tidied = control.tidy("Source: s\n{list.untidy()}Section: x\n", :tall)
+  tidied = control.tidy("Source: s\n\n{list.untidy()}Section: x\n", :tall)
   tidied.lines().filter(line => not line.starts_with("#")).map(line => "{line}")
 }
 

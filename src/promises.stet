@@ -87,9 +87,10 @@ pub proof fn quoted_fields_stay(input: [u8], style: Style) {
 // Every dependency list in a copy is in order, unless it's one that's only checked.
 pub proof fn lists_are_sorted(input: [u8], style: Style) {
   claim if control.tidy(input, style) returns output {
-    every stanza in format.read(output) {
+    every i, stanza in format.read(output) {
       every field in stanza.fields {
-        if format.is_tidied_list(field.name) {
+        if format.is_tidied_list(field.name)
+            and not format.is_quoted(format.read(input), i, field.name) {
           format.list_kind(field.name) is some(kind)
             and layout.is_sorted(format.read_list(field).groups, kind)
         }
@@ -122,6 +123,12 @@ pub proof fn packaged_lists_are_not_folded(input: [u8], style: Style) {
   }
 
   if format.is_readable(input) { reading_files.copy_reads_back(input, style) }
+  prove every i, stanza in layout.tidied_stanzas(stanzas, style) {
+    every j, field in stanza.fields {
+      field == stanzas[i].fields[j]
+        or field == layout.tidied_field(stanzas[i].fields[j], layout.folding_of(stanzas, style))
+    }
+  }
 }
 
 // So --tall makes no difference to a file that dpkg-deb could build a package from.
@@ -164,13 +171,25 @@ pub spec fn differ_only_at(after: [Stanza], before: [Stanza], i: Int, j: Int) ->
     and every k in 0..before[i].fields.size { k == j or after[i].fields[k] == before[i].fields[k] }
 }
 
+// Says whether a list in the first stanza is quoted in one of the files, and not in the other.
+pub spec fn quotes_differ(after: [Stanza], before: [Stanza]) -> Bool {
+  any i, stanza in before {
+    any field in stanza.fields {
+      format.is_tidied_list(field.name)
+        and format.is_quoted(after, i, field.name) != format.is_quoted(before, i, field.name)
+    }
+  }
+}
+
 // Comments aside, adding a group to a tall list adds one line to the copy, and changes no other.
+// The exception is a group that quotes a list, which is then no longer tidied.
 pub proof fn added_group_adds_one_line(before: [u8], after: [u8], i: Int, j: Int) {
   spec had = format.read(before)
   spec has = format.read(after)
 
   require differ_only_at(has, had, i, j), gains_a_group(has[i].fields[j], had[i].fields[j])
-  require not layout.is_binary_control(had)
+  require not layout.is_binary_control(had), not format.is_quoted(had, i, had[i].fields[j].name)
+  require not quotes_differ(has, had)
 
   claim if control.tidy(before, :tall) returns old_copy
       and control.tidy(after, :tall) returns new_copy {

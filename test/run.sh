@@ -27,6 +27,18 @@ stanzas 'a (>= 1), z | y' | cmp - out
 "$PROGRAM" --tall long > out
 { echo 'Source: s'; echo 'Depends:'; seq -f ' p%06g,' 1 300000; } | cmp - out
 
+# The same list is left alone if it's quoted, after 300,000 other quotes and as many unfinished ones.
+{
+  cat long
+  echo 'Description: d'
+  seq 300000 | tr 0-9 a-j | sed 's/.*/ ${S:&}/'
+  printf ' '
+  yes '${S:a' | head -n 300000 | tr -d '\n'
+  echo '${S:Depends}'
+} > quoted
+"$PROGRAM" --tall quoted > out
+cmp quoted out
+
 # 100,000 mistakes are all reported, and there's no copy.
 { echo 'Package: p'; seq -f ' %g' 100000; } > wrong
 code=0

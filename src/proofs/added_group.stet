@@ -2,7 +2,9 @@
 import ../fields { ListKind }
 import ../format { DependencyList, Field, Group, Line, Stanza, read_list }
 import ../layout { comment_lines, field_lines, file_lines, stanza_lines }
-import ../promises { differ_only_at, gains_a_group, gains_a_line, has_one_more, uncommented }
+import ../promises {
+  differ_only_at, gains_a_group, gains_a_line, has_one_more, quotes_differ, uncommented,
+}
 import ./sorting { in_order, inserted, place }
 
 // A group's place and its line depend only on its tokens.
@@ -210,6 +212,8 @@ proof fn kind_of_file_stays(after: [Stanza], before: [Stanza], i: Int, j: Int) {
 pub proof fn copy_gains_a_line(after: [Stanza], before: [Stanza], i: Int, j: Int) {
   require differ_only_at(after, before, i, j), not layout.is_binary_control(before)
   require gains_a_group(after[i].fields[j], before[i].fields[j])
+  require not format.is_quoted(before, i, before[i].fields[j].name),
+    not quotes_differ(after, before)
   claim gains_a_line(
     file_lines(layout.tidied_stanzas(after, :tall)),
     file_lines(layout.tidied_stanzas(before, :tall)),

@@ -39,13 +39,25 @@ pub proof fn copy_reads_back(input: [u8], style: Style) {
   claim format.is_readable(layout.tidied(input, style)) == is_utf8(layout.tidied(input, style))
   claim format.read(layout.tidied(input, style)) == tidied
   claim every i, stanza in stanzas {
-    every j, field in stanza.fields { reads_back(tidied[i].fields[j], field) }
+    every j, field in stanza.fields {
+      if format.is_quoted(stanzas, i, field.name) {
+        tidied[i].fields[j] == field
+      } else {
+        reads_back(tidied[i].fields[j], field)
+      }
+    }
   }
 
   reading_lines.lines_are_writable(input)
   reading_stanzas.stanzas_are_writable(format.read_lines(input))
   prove every i, stanza in stanzas {
-    every j, field in stanza.fields { reads_back(tidied[i].fields[j], field) }
+    every j, field in stanza.fields {
+      if format.is_quoted(stanzas, i, field.name) {
+        tidied[i].fields[j] == field
+      } else {
+        reads_back(tidied[i].fields[j], field)
+      }
+    }
   } by {
     field_reads_back(field, layout.folding_of(stanzas, style))
   }

@@ -4,6 +4,7 @@ import ../dependencies { Folding }
 import ../fields { ListKind }
 import ../format { Field, Group, Stanza, read_list }
 import ../layout { folding_of, tidied_field, tidied_stanza, tidied_stanzas }
+import ./quoting
 import ./reading_files { reads_back }
 
 proof fn sorted_groups_stay(groups: [Group], count: Int, kind: ListKind) {
@@ -27,20 +28,6 @@ proof fn field_stays(field: Field, folding: Folding) {
   }
 }
 
-proof fn stanza_stays(stanza: Stanza, folding: Folding) {
-  spec once = tidied_stanza(stanza, folding)
-
-  require every j, field in stanza.fields { reads_back(once.fields[j], field) }
-
-  claim tidied_stanza(once, folding) == once
-
-  prove every j, field in stanza.fields {
-    tidied_field(once.fields[j], folding) == once.fields[j]
-  } by {
-    field_stays(field, folding)
-  }
-}
-
 proof fn kind_of_file_stays(stanzas: [Stanza], style: Style) {
   claim folding_of(tidied_stanzas(stanzas, style), style) == folding_of(stanzas, style)
 
@@ -50,17 +37,44 @@ proof fn kind_of_file_stays(stanzas: [Stanza], style: Style) {
   }
 }
 
+proof fn quotes_stay(input: [u8], style: Style, at: Int, name: [u8]) {
+  require format.is_readable(input), format.is_plain_name(name)
+
+  spec stanzas = format.read(input)
+  spec once = tidied_stanzas(stanzas, style)
+  claim format.is_quoted(once, at, name) == format.is_quoted(stanzas, at, name)
+
+  reading_files.copy_reads_back(input, style)
+  prove every i, stanza in stanzas {
+    every j, field in stanza.fields { once[i].fields[j].quotes(name) == field.quotes(name) }
+  } by {
+    if once[i].fields[j] != field {
+      quoting.same_groups_same_quotes(once[i].fields[j], field, name)
+    }
+  }
+
+  prove every i, stanza in stanzas { once[i].quotes(name) == stanza.quotes(name) }
+}
+
 pub proof fn copy_stays(input: [u8], style: Style) {
   require format.is_readable(input)
   claim layout.tidied(layout.tidied(input, style), style) == layout.tidied(input, style)
 
   stanzas = format.read(input)
   once = tidied_stanzas(stanzas, style)
+  twice = tidied_stanzas(once, style)
   reading_files.copy_reads_back(input, style)
   kind_of_file_stays(stanzas, style)
   prove every i, stanza in stanzas {
-    tidied_stanza(once[i], folding_of(stanzas, style)) == once[i]
+    every j, field in stanza.fields { twice[i].fields[j] == once[i].fields[j] }
   } by {
-    stanza_stays(stanza, folding_of(stanzas, style))
+    if format.is_tidied_list(field.name) {
+      quotes_stay(input, style, i, field.name)
+      if not format.is_quoted(stanzas, i, field.name) {
+        field_stays(field, folding_of(stanzas, style))
+      }
+    }
   }
+
+  prove every i, stanza in once { twice[i] == stanza }
 }

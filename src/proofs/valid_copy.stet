@@ -78,9 +78,12 @@ proof fn fields_come_from_lines(lines: [Line]) {
   if lines.size > 0 { fields_come_from_lines(lines[..lines.size - 1]) }
 }
 
-proof fn tidied_stanza_is_valid(tidied: Stanza, stanza: Stanza, folding: Folding) {
-  require tidied == layout.tidied_stanza(stanza, folding)
-  require every j, field in stanza.fields { reading_files.reads_back(tidied.fields[j], field) }
+proof fn tidied_stanza_is_valid(tidied: Stanza, stanza: Stanza, folding: Folding, quoted: [[u8]]) {
+  require tidied == layout.tidied_stanza(stanza, folding, quoted)
+  require every j, field in stanza.fields {
+    tidied.fields[j] == field or reading_files.reads_back(tidied.fields[j], field)
+  }
+
   require grammar.is_valid_stanza(stanza), has_allowed_fields(stanza)
   claim grammar.is_valid_stanza(tidied) and has_allowed_fields(tidied)
 }
@@ -96,7 +99,12 @@ pub proof fn copy_is_valid(input: [u8], style: Style) {
   prove every i, stanza in tidied {
     grammar.is_valid_stanza(stanza) and has_allowed_fields(stanza)
   } by {
-    tidied_stanza_is_valid(stanza, stanzas[i], layout.folding_of(stanzas, style))
+    tidied_stanza_is_valid(
+      stanza,
+      stanzas[i],
+      layout.folding_of(stanzas, style),
+      layout.quoted_names(stanzas, i),
+    )
   }
 
   written_file_is_allowed(tidied)

@@ -1,0 +1,113 @@
+// Tidying a list neither adds a quote to it nor drops one, since a quote lies within one token.
+import ../dependencies { Folding }
+import ../format {
+  Field, Group, Line, ListSoFar, Stanza, has_quote, is_plain_name, read_list, read_tokens,
+  starts_with_quote,
+}
+import ../layout { tidied_stanza }
+
+spec fn tokens_quote(tokens: [[u8]], name: [u8]) -> Bool {
+  any token in tokens { has_quote(token, name) }
+}
+
+spec fn groups_quote(groups: [Group], name: [u8]) -> Bool {
+  any group in groups { tokens_quote(group.tokens, name) }
+}
+
+spec fn quotes_so_far(list: ListSoFar, name: [u8]) -> Bool {
+  groups_quote(list.finished, name) or tokens_quote(list.current.tokens, name)
+}
+
+proof fn quote_is_one_word(text: [u8], name: [u8]) {
+  require is_plain_name(name), starts_with_quote(text, name)
+  claim every byte in text[..name.size + 5] { not format.word_ends.has(byte) }
+}
+
+// No quote crosses a cut that has a space or punctuation beside it.
+proof fn quote_in_two(text: [u8], cut: Int, name: [u8]) {
+  require is_plain_name(name), 0 < cut <= text.size
+  require cut == text.size or format.word_ends.has(text[cut - 1]) or format.word_ends.has(text[cut])
+  claim has_quote(text, name) == (has_quote(text[..cut], name) or has_quote(text[cut..], name))
+
+  prove every at in 0..cut {
+    starts_with_quote(text[at..], name) == starts_with_quote(text[..cut][at..], name)
+  } by {
+    if starts_with_quote(text[at..], name) { quote_is_one_word(text[at..], name) }
+  }
+
+  prove every at in cut..text.size { text[at..] == text[cut..][at - cut..] }
+}
+
+proof fn quote_is_in_a_token(text: [u8], name: [u8]) {
+  require is_plain_name(name)
+  decreases text.size
+  claim has_quote(text, name) == tokens_quote(read_tokens(text), name)
+
+  if text.size > 0 {
+    cut = if format.spaces.has(text[0]) { 1 } else { format.token_size(text) }
+    quote_in_two(text, cut, name)
+    quote_is_in_a_token(text[cut..], name)
+  }
+}
+
+proof fn token_is_kept(list: ListSoFar, token: [u8], name: [u8]) {
+  claim quotes_so_far(list.with_token(token), name)
+    == (quotes_so_far(list, name) or has_quote(token, name))
+}
+
+proof fn tokens_are_kept(list: ListSoFar, tokens: [[u8]], name: [u8]) {
+  claim quotes_so_far(list.with_tokens(tokens), name)
+    == (quotes_so_far(list, name) or tokens_quote(tokens, name))
+
+  if tokens.last() is some(last) {
+    tokens_are_kept(list, tokens[..tokens.size - 1], name)
+    token_is_kept(list.with_tokens(tokens[..tokens.size - 1]), last, name)
+  }
+}
+
+proof fn lines_are_kept(list: ListSoFar, lines: [Line], name: [u8]) {
+  require is_plain_name(name)
+  claim quotes_so_far(list.with_lines(lines), name)
+    == (quotes_so_far(list, name)
+      or any line in lines { line is :continuation(text) and has_quote(text, name) })
+
+  if lines.last() is some(last) {
+    lines_are_kept(list, lines[..lines.size - 1], name)
+    if last is :continuation(text) {
+      quote_is_in_a_token(text, name)
+      tokens_are_kept(list.with_lines(lines[..lines.size - 1]), read_tokens(text), name)
+    }
+  }
+}
+
+proof fn quote_is_in_a_group(field: Field, name: [u8]) {
+  require is_plain_name(name)
+  claim field.quotes(name) == groups_quote(read_list(field).groups, name)
+
+  start = ListSoFar {}.with_tokens(read_tokens(field.value))
+  quote_is_in_a_token(field.value, name)
+  tokens_are_kept(ListSoFar {}, read_tokens(field.value), name)
+  lines_are_kept(start, field.rest, name)
+  token_is_kept(start.with_lines(field.rest), ",", name)
+}
+
+pub proof fn same_groups_same_quotes(a: Field, b: Field, name: [u8]) {
+  require is_plain_name(name), is_permutation(read_list(a).groups, read_list(b).groups)
+  claim a.quotes(name) == b.quotes(name)
+
+  quote_is_in_a_group(a, name)
+  quote_is_in_a_group(b, name)
+}
+
+// Any names will do for the quoted ones, if they're right about the stanza's lists.
+pub proof fn only_lists_count(stanzas: [Stanza], i: Int, folding: Folding, names: [[u8]]) {
+  require 0 <= i < stanzas.size
+  require every field in stanzas[i].fields {
+    if is_plain_name(field.name) {
+      names.has(format.lower_case(field.name)) == format.is_quoted(stanzas, i, field.name)
+    }
+  }
+
+  claim tidied_stanza(stanzas[i], folding, names)
+    == tidied_stanza(stanzas[i], folding, layout.quoted_names(stanzas, i))
+}
