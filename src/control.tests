@@ -405,3 +405,12 @@ test "only the first stanza's lists can be quoted" {
   expect tidied("Breaks: z,a\n\nBreaks: z,a\nX-Note: $\{S:Breaks}\n")
     == "Breaks: z,a\n\nBreaks: a, z\nX-Note: $\{S:Breaks}\n"
 }
+
+test "a variable or a URL that has lost its indentation is reported" {
+  expect problems_in("Source: ss\n\nPackage: pp\nDepends: zz,\n$\{misc:Depends},\nDescription: d\n")
+      .map(problem => problem.line)
+    == [5]
+  expect problems_in("Package: pp\nDescription: d\n See\nhttps://example.org/x\n")
+      .map(problem => problem.line)
+    == [4]
+}

@@ -501,3 +501,13 @@ test "the help covers the options, the exit codes and CI" with scenarios {
     expect help.contains(each("--diff", "--write", "debian/control", "Exit code", "--check ."))
   })
 }
+
+test "--write leaves a file alone if a line has lost its indentation, and says to indent it"
+    with scenarios {
+  text = "Source: ss\n\nPackage: pp\nDepends: zz,\n$\{misc:Depends},\nDescription: d\n"
+  stderr = "debian/control:5: this line isn't a field, so indent it if it continues the one above\n"
+  with_files([("debian/control", text)], () => {
+    expect run_command("--write .") == CommandResult { exit_code: 1, stderr }
+    expect read_file("debian/control") == text
+  })
+}
