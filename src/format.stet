@@ -72,6 +72,7 @@ pub spec type Line =
 pub spec fn is_field_name(name: [u8]) -> Bool {
   name.size > 0
     and name[0] is not '-' | '#'
+    and not name.starts_with("$\{")
     and every byte in name { '!' <= byte <= '~' and byte != ':' }
 }
 
@@ -81,6 +82,7 @@ pub spec fn read_line(text: [u8]) -> Line {
   if spaces.has(text[0]) { return :continuation(text) }
 
   (name, some(value)) = text.cut(':') else return :unreadable
+  if value.starts_with("//") { return :unreadable }  // It's a URL.
   if is_field_name(name) { :field(name, value.trim_chars(spaces)) } else { :unreadable }
 }
 

@@ -301,6 +301,29 @@ test "in every file of five lines, just the forbidden continuations are reported
   }
 }
 
+// What a variable or a URL starts with.
+table Opening    | text: Str {
+  variable       | "$\{"
+  misc_variable  | "$\{misc:"
+  whole_variable | "$\{shlibs:Depends}"
+  https          | "https://"
+  git            | "git+ssh://"
+  bracketed      | "<http://"
+  after_words    | "See ftp://"
+}
+
+test "a variable or a URL is never taken for a field, wherever its line is and however it goes on" (
+  above: List<Line>,
+  opening: Opening,
+  rest: Text,
+  below: List<Line>,
+) {
+  unindented = opening.text + rest.replace("\n", "")
+  lines = above.map(line => line.text) + [unindented[..]] + below.map(line => line.text)
+  expect control.tidy(lines.join("\n")) fails control.Rejected { problems }
+    and problems.any(problem => problem.line == above.size + 1)
+}
+
 const sample = "# a\nSource: s\nBuild-Depends: z:any (>= 1:2-3) [!x !y] <!p q> <r> | m,\n# b\n"
   + " $\{v:w}, a\n# c\n\nPackage: p\r\nProvides: y (= 1), x\nDescription: é\n a\n .\n\t b \n"
   + "\nDepends: t | s |\n# d\n r, q\n# e\n , u\nUploaders: b,\n# f\n   a\n"
