@@ -126,6 +126,9 @@ It reports bad UTF-8, lines that aren't fields, bad field names, repeated fields
 continuation lines. In dependency lists it checks package names, `:any` and other qualifiers,
 versions, `[architectures]` and `<profiles>`.
 
+An unindented line isn't a field if it begins with `${`, or if its first colon is followed directly
+by `//`. The message suggests indenting it. `Homepage:https://example.org/x` is a field.
+
 | Fields | Continuation lines | Other rules |
 |-|-|-|
 | Depends, Pre-Depends, Recommends, Suggests, Build-Depends (-Arch, -Indep) | refolded | |
@@ -144,8 +147,8 @@ versions, `[architectures]` and `<profiles>`.
   debian/tests/control.
 - A variable that stands for punctuation, as in `foo ${version-limit}`, or that's inside another
   variable. Both are reported.
-- A dependency that has lost its indentation, if it has a colon. An unindented `python3:any,` is
-  read as a field named python3, as dpkg reads it, and isn't reported.
+- Any other line that has lost its indentation, if its first word has a colon. An unindented
+  `python3:any,` or `libfoo${abi:Version},` is read as a field, as dpkg reads it, and isn't reported.
 
 ## What's proved, and what's tested
 These are proved for every file that fits in memory, with or without `--tall`.
@@ -154,6 +157,7 @@ About a file and its copy:
 - **A forbidden continuation line is always reported.** If an indented line follows a one-line
   field, or no field, the file is refused and that line is among its mistakes. Below a line that
   can't be read at all, only the unreadable line is sure to be named.
+- An unindented line that isn't a field or a comment, such as `${misc:Depends},`, is always reported.
 - **Tidying never changes what the file says.** Stanzas and fields keep their order, and no comment
   is lost. A dependency list has the same groups, each with its comments and with its alternatives
   in their order. Any other field keeps its value and the lines below it, so a description keeps

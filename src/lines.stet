@@ -41,7 +41,10 @@ fn classify(text: Str) -> Line {
   if horizontal_space.has(text[0]) { return :continuation(text) }
   if text.starts_with("-----BEGIN PGP ") { return :unreadable(:signed_file) }
 
+  // The colon in a variable or a URL doesn't end a field's name, though dpkg takes it so.
+  if text.starts_with("$\{") { return :unreadable(:lost_indentation) }
   (name, some(value)) = text.cut(':') else return :unreadable(:missing_colon)
+  if value.starts_with("//") { return :unreadable(:lost_indentation) }
   if not is_field_name(name) { return :unreadable(:bad_field_name(name)) }
   :field(name, value.trim_chars(horizontal_space))
 }

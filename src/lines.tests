@@ -14,6 +14,20 @@ test "lines that aren't fields" {
   expect classify("{name}: x") == :unreadable(:bad_field_name(name))
 }
 
+test "a line that starts with a variable, or whose first colon is a URL's, should be indented" {
+  expect classify(
+    each(`${misc:Depends},`, `${more}`, `${`, "https://a.example", "See a://b", "://")
+  ) == :unreadable(:lost_indentation)
+  expect classify(`#${a:b} https://a.example`) == :comment(`#${a:b} https://a.example`)
+}
+
+test "any other line with a name and a colon is a field" {
+  (name, value) =
+    each(("Homepage", "https://a.example"), ("python3", "any,"), ("A", "/b"), ("$A", "b"))
+  expect classify("{name}:{value}") == :field(name, value)
+  expect classify("A: //b") == :field("A", "//b")
+}
+
 test "bad bytes are found on their own line" {
   expect check_encoding("A: é\r\n\r\nB: c") == []
   expect check_encoding(concat(["A: b\n ", [u8(0xe9)], "\n"]))

@@ -8,6 +8,7 @@ pub type Reason =
   | stray_carriage_return
   | signed_file
   | missing_colon
+  | lost_indentation
   | bad_field_name(Text)
   | duplicate_field(name: Text, first_line: Int)
   | no_fields
@@ -26,6 +27,7 @@ pub fn Reason.message(self) -> Text {
     :stray_carriage_return => "a carriage return may only come just before a line feed"
     :signed_file => "signed files aren't supported, since tidying would break the signature"
     :missing_colon => "expected 'Name: value', or an indented continuation line"
+    :lost_indentation => "this line isn't a field, so indent it if it continues the one above"
     :bad_field_name(name) =>
       "'{name}' isn't a field name, which is printable ASCII with no spaces and no leading '-'"
     :duplicate_field(name, first_line) => "{name} is already in this stanza, on line {first_line}"
