@@ -414,3 +414,9 @@ test "a variable or a URL that has lost its indentation is reported" {
       .map(problem => problem.line)
     == [4]
 }
+
+// dpkg takes such a line for the stanza's end, and refuses the next.
+test "a line of only white space is reported if it has a form feed or a vertical tab" {
+  input = "Package: a\nDescription: x\n y\n {each("\u{c}", "\u{b}")}\n z\n"
+  expect problems_in(input).map(problem => problem.line) == [4]
+}
