@@ -109,9 +109,15 @@ pub spec fn last_owner(above: [Line]) -> Line {
   if last is :comment(_) | :continuation(_) { last_owner(above[..above.size - 1]) } else { last }
 }
 
-// Says whether this line continues a one-line field, or no field.
+// dpkg takes such a line for the end of a stanza.
+pub spec fn is_white_space(text: [u8]) -> Bool {
+  every byte in text { byte is ' ' | '\t' | 0x0b | 0x0c }
+}
+
+// Says whether this line continues a one-line field, or no field, or has only white space.
 pub spec fn is_forbidden(lines: [Line], index: Int) -> Bool {
-  if index < 0 or index >= lines.size or lines[index] is not :continuation(_) { return false }
+  some(:continuation(text)) = lines.get(index) else return false
+  if is_white_space(text) { return true }
 
   match last_owner(lines[..index]) {
     :blank => true

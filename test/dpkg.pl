@@ -1,7 +1,7 @@
 #!/usr/bin/env perl
 # Checks that dpkg's own parser finds the same meaning in a file before and after tidying. It tries
-# the example, dpkg's list of installed packages and every spacing of a dependency, or else the
-# files that are its arguments.
+# the example, dpkg's list of installed packages, every spacing of a dependency and every line that
+# could pass for a blank one, or else the files that are its arguments.
 use strict;
 use warnings;
 use File::Basename;
@@ -58,8 +58,28 @@ sub respaced_lists {
     return $accepted;
 }
 
+# Puts each byte on a line in a description, alone or among spaces. If the program accepts that,
+# dpkg has to find no mistake either, and the same stanzas.
+sub check_nearly_blank_lines {
+    for my $line (map { ($_, " $_", "\t$_ $_") } map { chr } 0 .. 32, 127, 0x85, 0xa0) {
+        my $text = "Package: a\nDescription: x\n y\n$line\nSection: z\n";
+        open my $file, '>', 'nearly_blank' or die "nearly_blank: $!\n";
+        print $file $text;
+        close $file or die "nearly_blank: $!\n";
+
+        my $copy = `"\$PROGRAM" nearly_blank 2> /dev/null`;
+        next if $? >> 8 == 1;
+        open my $handle, '<', \$text or die "$!\n";
+        my $stanzas = 0;
+        $stanzas++ while Dpkg::Control::HashCore->new->parse($handle, 'input');
+        $stanzas == split /\n\n/, $copy
+            or die 'dpkg finds other stanzas around the bytes ', unpack('H*', $line), "\n";
+    }
+}
+
 my @files = @ARGV ? @ARGV : (dirname($0) . '/../example/control');
 if (not @ARGV) {
+    check_nearly_blank_lines();
     system('dpkg-query --status > installed') == 0 or die "dpkg-query failed\n";
     open my $respaced, '>', 'respaced' or die "respaced: $!\n";
     print $respaced respaced_lists();
