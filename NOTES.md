@@ -32,6 +32,8 @@
 - A field that we don't know can't be continued, unless it's user-defined (`X-`, `XS-` and so on).
   So a folded XS-Go-Import-Path is accepted, and the Go-Import-Path in its .dsc is refused.
 - A line of only spaces and tabs separates stanzas, with no warning, even below a description.
+- A line that's reported for its form feed or vertical tab doesn't end its stanza, so the indented
+  lines below it aren't reported as having no field.
 - Comments, variables and restrictions pass in every kind of file, even where dpkg-deb refuses them.
 - `foo ${version-limit}` is reported, since it can't be told from a missing comma.
 - CR LF becomes LF, and a byte order mark is dropped. Any other carriage return is reported.

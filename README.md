@@ -129,6 +129,9 @@ versions, `[architectures]` and `<profiles>`.
 An unindented line isn't a field if it begins with `${`, or if its first colon is followed directly
 by `//`. The message suggests indenting it. `Homepage:https://example.org/x` is a field.
 
+A line that's only white space is reported if it has a form feed or a vertical tab. One of only
+spaces and tabs separates stanzas.
+
 | Fields | Continuation lines | Other rules |
 |-|-|-|
 | Depends, Pre-Depends, Recommends, Suggests, Build-Depends (-Arch, -Indep) | refolded | |
@@ -158,6 +161,7 @@ About a file and its copy:
   field, or no field, the file is refused and that line is among its mistakes. Below a line that
   can't be read at all, only the unreadable line is sure to be named.
 - An unindented line that isn't a field or a comment, such as `${misc:Depends},`, is always reported.
+  So is a line of only white space that has a form feed or a vertical tab.
 - **Tidying never changes what the file says.** Stanzas and fields keep their order, and no comment
   is lost. A dependency list has the same groups, each with its comments and with its alternatives
   in their order. Any other field keeps its value and the lines below it, so a description keeps

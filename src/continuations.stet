@@ -39,6 +39,8 @@ pub fn check(all_lines: [Line]) -> List<Problem> {
 
     match line {
       :comment(_) => {}  // A comment doesn't end a field.
+      :continuation(text) if lines.is_white_space(text) =>
+        problems.push(Problem { line: index + 1, reason: :only_white_space })
       :continuation(_) => if current is some(reason) {
         problems.push(Problem { line: index + 1, reason })
       }

@@ -420,3 +420,22 @@ test "a line of only white space is reported if it has a form feed or a vertical
   input = "Package: a\nDescription: x\n y\n {each("\u{c}", "\u{b}")}\n z\n"
   expect problems_in(input).map(problem => problem.line) == [4]
 }
+
+test "such a line is reported wherever it is, whether or not it's indented" {
+  above = each("", "Package: a", "Description: a", "X-Note: a", "# c")
+  line = each("\u{c}", "\u{b} ", " \u{c}", "\t\u{b}\u{c} \r")
+  expect problems_in("A: b\n{above}\n{line}\nB: c\n")
+    == [Problem { line: 3, reason: :only_white_space }]
+}
+
+test "it doesn't hide a forbidden continuation line below it" {
+  expect problems_in("Package: a\n \u{c}\n b\n") == [
+    Problem { line: 2, reason: :only_white_space },
+    Problem { line: 3, reason: :must_be_one_line("Package") },
+  ]
+}
+
+test "a form feed beside other text is kept" {
+  text = "Description: \u{c}\n \u{c}a\n#\u{c}\n"
+  expect tidied(text) == text
+}

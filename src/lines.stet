@@ -5,6 +5,7 @@ import ./format
 import ./problems { Problem, Reason }
 
 pub const horizontal_space = ascii_set(" \t")
+const white_space = ascii_set(" \t\u{b}\u{c}")
 
 pub type Line =
   | blank
@@ -27,6 +28,13 @@ fn is_field_name(name: Str) -> Bool {
   not name.is_empty() and not name.starts_with("-") and name.bytes.all(byte => byte is '!'..='~')
 }
 
+// dpkg ends a stanza at any such line, but Policy only at one of spaces and tabs.
+pub fn is_white_space(text: Str) -> Bool {
+  claim result == format.is_white_space(text)
+
+  text.bytes.all(byte => white_space.has(byte))
+}
+
 fn classify(text: Str) -> Line {
   // Just the indented lines that have something on them are continuations, and they're kept whole.
   claim (result is :continuation(_))
@@ -39,6 +47,7 @@ fn classify(text: Str) -> Line {
   if text.trim_chars(horizontal_space).is_empty() { return :blank }
   if text.starts_with("#") { return :comment(text) }
   if horizontal_space.has(text[0]) { return :continuation(text) }
+  if is_white_space(text) { return :unreadable(:only_white_space) }
   if text.starts_with("-----BEGIN PGP ") { return :unreadable(:signed_file) }
 
   // The colon in a variable or a URL doesn't end a field's name, though dpkg takes it so.

@@ -36,7 +36,7 @@ test "each kind of mistake has its own words" with scenarios {
     " a\n-----BEGIN PGP SIGNED MESSAGE-----\nA: \r",
     [u8(0xff)],
     "\na: 1\n b\n",
-    "Breaks: a | b\nProvides: a (>= 1)\nDepends: a [x !y], b c, d |\n",
+    "Breaks: a | b\nProvides: a (>= 1)\nDepends: a [x !y], b c, d |\n\u{c}\n",
   ])
   stderr = """
     <stdin>:1: this indented line has no field to continue (write an empty line in a description as ' .')
@@ -50,6 +50,7 @@ test "each kind of mistake has its own words" with scenarios {
     <stdin>:8: either every architecture in the brackets has a '!', or none may
     <stdin>:8: expected ',' or '|', but found 'c'
     <stdin>:8: expected a package name, but the dependency ends here
+    <stdin>:9: this line looks empty, but has a form feed or a vertical tab
 
     """
   with_tool(() => {

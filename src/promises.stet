@@ -201,6 +201,16 @@ pub proof fn added_group_adds_one_line(before: [u8], after: [u8], i: Int, j: Int
   added_group.copy_gains_a_line(has, had, i, j)
 }
 
+// A line of only white space is reported unless it's just spaces and tabs, whatever is above it.
+pub proof fn false_blanks_are_reported(input: [u8], style: Style) {
+  claim every index, text in format.without_byte_order_mark(input.utf8_lossy()).line_list() {
+    if format.is_white_space(text) and (text.has(0x0b) or text.has(0x0c)) {
+      control.tidy(input, style) fails control.Rejected { problems }
+        and any problem in problems { problem.line == index + 1 }
+    }
+  }
+}
+
 // A copy is always accepted.
 pub proof fn copy_is_accepted(input: [u8], style: Style) {
   claim if control.tidy(input, style) returns output { control.tidy(output, style) succeeds }

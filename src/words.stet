@@ -25,6 +25,7 @@ fn is_name(word: Str, allowed: AsciiSet) -> Bool {
 // one is left in, and no word may hold its `$`.
 fn fill_variables(word: Str) -> Text {
   claim layout.is_word(result) == layout.is_word(word)
+  claim if format.is_white_space(word) { result == word }
 
   var filled = "", rest = word
   while rest.cut_text("$\{") is (before, some(opened)) {
@@ -41,7 +42,7 @@ pub fn starts_with_variable(word: Str) -> Bool { word.starts_with("$\{") }
 
 // The name may have an architecture qualifier, as in python3:any.
 pub fn is_package(word: Str) -> Bool {
-  claim if result { layout.is_word(word) }
+  claim if result { layout.is_word(word) and not format.is_white_space(word) }
 
   filled = fill_variables(word)
   (name, qualifier) = filled.cut(':')

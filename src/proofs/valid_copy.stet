@@ -1,7 +1,8 @@
 // The copy of a valid file is valid too.
 import ../control { Style }
 import ../dependencies { Folding }
-import ../format { Field, Line, Stanza, last_owner, stanzas_so_far }
+import ../fields { ListKind }
+import ../format { Field, Group, Line, Stanza, last_owner, stanzas_so_far }
 import ../grammar { has_a_field, has_no_forbidden_line }
 import ../layout { comment_lines, field_lines, file_lines, stanza_lines }
 import ./reading_files
@@ -12,7 +13,9 @@ spec fn is_allowed(field: Field) -> Bool {
 }
 
 spec fn are_extras(lines: [Line]) -> Bool {
-  every line in lines { line is :comment(_) | :continuation(_) }
+  every line in lines {
+    line is :comment(_) or (line is :continuation(text) and not format.is_white_space(text))
+  }
 }
 
 spec fn has_allowed_fields(stanza: Stanza) -> Bool {
@@ -78,6 +81,40 @@ proof fn fields_come_from_lines(lines: [Line]) {
   if lines.size > 0 { fields_come_from_lines(lines[..lines.size - 1]) }
 }
 
+proof fn spaced_starts_with_first(tokens: [[u8]]) {
+  require tokens.size > 0
+  claim layout.spaced(tokens).starts_with(tokens[0])
+
+  if tokens.size > 1 { spaced_starts_with_first(tokens[..tokens.size - 1]) }
+}
+
+// Each group's line has a package's name on it, so it isn't white space.
+proof fn folded_lines_are_extras(
+  groups: [Group],
+  count: Int,
+  has_last_comma: Bool,
+  kind: ListKind,
+) {
+  require 0 <= count <= groups.size, grammar.are_valid_groups(groups, kind)
+  claim are_extras(layout.folded(groups, count, has_last_comma))
+
+  if count > 0 {
+    folded_lines_are_extras(groups, count - 1, has_last_comma, kind)
+    spaced_starts_with_first(groups[count - 1].tokens)
+    prove not format.is_white_space(layout.spaced(groups[count - 1].tokens))
+  }
+}
+
+proof fn tidied_field_is_allowed(field: Field, folding: Folding) {
+  require grammar.is_valid_field(field), is_allowed(field)
+  claim is_allowed(layout.tidied_field(field, folding))
+
+  if format.list_kind(field.name) is some(kind) {
+    groups = layout.sorted(format.read_list(field), kind).groups
+    folded_lines_are_extras(groups, groups.size, folding == :tall, kind)
+  }
+}
+
 proof fn tidied_stanza_is_valid(tidied: Stanza, stanza: Stanza, folding: Folding, quoted: [[u8]]) {
   require tidied == layout.tidied_stanza(stanza, folding, quoted)
   require every j, field in stanza.fields {
@@ -86,6 +123,10 @@ proof fn tidied_stanza_is_valid(tidied: Stanza, stanza: Stanza, folding: Folding
 
   require grammar.is_valid_stanza(stanza), has_allowed_fields(stanza)
   claim grammar.is_valid_stanza(tidied) and has_allowed_fields(tidied)
+
+  prove every j, field in stanza.fields { is_allowed(tidied.fields[j]) } by {
+    tidied_field_is_allowed(field, folding)
+  }
 }
 
 pub proof fn copy_is_valid(input: [u8], style: Style) {
