@@ -54,3 +54,11 @@ if [ -w /dev/full ]; then
   test "$code" = 2
   grep -q '^controlfmt: the output is incomplete' err
 fi
+
+# Nor is the help.
+if [ -w /dev/full ]; then
+  code=0
+  "$PROGRAM" --help > /dev/full 2> err || code=$?
+  test "$code" = 2
+  grep -q '^controlfmt: the output is incomplete' err
+fi
