@@ -147,6 +147,11 @@ fn main() -> u8 {
   claim never uses Stdout except [io.with_stdout, cli.read, cli.report]
   claim never uses io.with_stdout except [print_copy, batch.run, cli.read, cli.report]
 
+  // Those two would print the help themselves, and exit with 101 if it was lost. So all that's
+  // printed goes through with_stdout, whose failure we see.
+  claim before cli.read<Options>(_, _, _, _, prints_help) { not prints_help }
+  claim before cli.report(stop) { stop.reason != :help }
+
   // Only --write ever changes a file, and only by replacing it whole.
   claim never uses files except [files.read, file_changes.Snapshot.replace_if_unchanged]
   claim before file_changes.Snapshot.replace_if_unchanged(_, _, _, _) {

@@ -47,18 +47,15 @@ test "$code" = 1
 test ! -s out
 seq -f "wrong:%g: Package must fit on one line, so it can't be continued" 2 100001 | cmp - err
 
-# A copy that couldn't be written is never passed off as a success.
-if [ -w /dev/full ]; then
+# Whatever the command prints, losing it is a failure, with a message.
+check_lost_output() {
+  cp "$example/control" untidy
   code=0
-  "$PROGRAM" "$example/control" > /dev/full 2> err || code=$?
+  "$PROGRAM" "$@" 2> err || code=$?
   test "$code" = 2
   grep -q '^controlfmt: the output is incomplete' err
-fi
-
-# Nor is the help.
-if [ -w /dev/full ]; then
-  code=0
-  "$PROGRAM" --help > /dev/full 2> err || code=$?
-  test "$code" = 2
-  grep -q '^controlfmt: the output is incomplete' err
-fi
+}
+for option in --check --diff --write --tall '' --help -h; do
+  if [ -w /dev/full ]; then check_lost_output $option untidy > /dev/full; fi
+  check_lost_output $option untidy >&-
+done
