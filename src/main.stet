@@ -81,6 +81,18 @@ fn read_input(file: cli.FileOrDash?) -> List<u8> {
   reader.read_all()
 }
 
+// Returns the exit code.
+fn print(output: Str) -> u8 {
+  claim (result == 0 and io.printed() == output.bytes and Log.line never called)
+    or (result == 2 and io.with_stdout failed _ and Log.line called)
+
+  io.with_stdout(add => add(output)) catch e {
+    return io.report(2, "controlfmt: the output is incomplete: {e}")
+  }
+
+  0
+}
+
 // Prints the copy or the mistakes, and returns the exit code.
 fn respond(style: Style, name: Str, input: [u8]) -> u8 {
   // Unless writing fails, what's printed is the whole copy and nothing else.
@@ -105,11 +117,7 @@ fn respond(style: Style, name: Str, input: [u8]) -> u8 {
     return 1
   }
 
-  io.with_stdout(add => add(output)) catch e {
-    return io.report(2, "controlfmt: the output is incomplete: {e}")
-  }
-
-  0
+  print(output)
 }
 
 // What the command does with no option, or just --tall. Returns the exit code.
@@ -131,6 +139,8 @@ fn print_copy(style: Style, file: cli.FileOrDash?) -> u8 {
   respond(style, name, input)
 }
 
+fn print_help(help: [LogLine]) -> u8 { print(help.map(line => "{line}\n").join("")) }
+
 fn main() -> u8 {
   // Unless the command line is wrong or asks for help, the one job that it names is done, and gives
   // all of the output and the exit code.
@@ -143,12 +153,12 @@ fn main() -> u8 {
     }
   }
 
-  claim print_copy.calls.size + batch.run.calls.size <= 1
+  claim after print_help(_) returned code { code == result }
+  claim print_copy.calls.size + batch.run.calls.size + print_help.calls.size <= 1
   claim never uses Stdout except [io.with_stdout, cli.read, cli.report]
-  claim never uses io.with_stdout except [print_copy, batch.run, cli.read, cli.report]
+  claim never uses io.with_stdout except [print_copy, batch.run, print_help]
 
-  // Those two would print the help themselves, and exit with 101 if it was lost. So all that's
-  // printed goes through with_stdout, whose failure we see.
+  // The library never prints the help, since it would exit with 101 if that was lost.
   claim before cli.read<Options>(_, _, _, _, prints_help) { not prints_help }
   claim before cli.report(stop) { stop.reason != :help }
 
@@ -170,7 +180,10 @@ fn main() -> u8 {
       and contents != input
   }
 
-  options = cli.read<Options>("controlfmt") catch e { return cli.report(e) }
+  options = cli.read<Options>("controlfmt", prints_help: false) catch e {
+    return if e.reason == :help { print_help(e.help) } else { cli.report(e) }
+  }
+
   mode = options.mode() else return print_copy(options.style(), options.files.first())
   batch.run(mode, options.style(), options.files)
 }
