@@ -1,13 +1,10 @@
 # Notes
 
 ## Open questions
-- **Should `--tall` say so when it can't be applied?** The ticket makes no exception, but dpkg-deb
-  refuses a tall list, both for its empty first line and for its last comma, and rule 7 outranks the
-  ticket. So a binary package's control file gets the same copy as without `--tall`, and a list such
-  as `XB-Depends`, whose lines dpkg copies into a built file, stays as it's written. Neither gets a
-  message, and `--check --tall` passes them.
-- **Should `--tall` apply to a .dsc?** It does, as to any file whose first stanza has no Package,
-  since dpkg-source reads it just as well. But Policy 7.1 only lets a debian/control fold its lists.
+- **Should rule 7's second limit cover any two groups that mean the same?** dpkg also keeps just one
+  of `foo (>= 1), foo (>= 0:1)`, or of `foo [i386 amd64], foo [amd64 i386]` in a Build-Depends, and
+  sorting may change which. The built list is then spelled differently, but asks for the same
+  packages. The ticket has lists that allow alternatives sorted as before, so they are.
 
 ## Rules that must always hold
 1. A continuation line where none is allowed is always reported, with its line number.
@@ -17,7 +14,12 @@
 4. Every stanza and field stays, in its order, and no comment is lost.
 5. Formatting the output again changes nothing.
 6. For each file I get a tidied copy or errors, never both. Only `--write` ever changes a file.
-7. If my file builds a package, its copy builds the same one.
+7. If my file builds a package or a source package, its copy builds the same one, in either style,
+   within these limits:
+   - The order of a list's groups may differ.
+   - Where two groups offer the same alternatives in different orders, as in
+     `postfix | exim4, exim4 | postfix`, dpkg keeps one, and sorting may change which.
+   - What a variable stands for isn't seen, nor is a quote in another file.
 8. After `--write`, every file holds its old bytes or exactly the copy that the plain command prints
    for it, even if the disk fills or the run is killed.
 9. `--check` names just the files that `--write` would replace, and applying `--diff` gives the same
@@ -27,6 +29,8 @@
     changes no other, unless the group quotes a list, as by `${S:Build-Depends}`.
 
 ## Other rules that a user would notice
+- `--tall` gives no message where it leaves a list alone, and `--check --tall` passes that list.
+- `--tall` applies to a .dsc, as to any file whose first stanza has no Package.
 - A dependency list may be folded in any kind of control file, though Policy 7.1 allows it only in a
   debian/control.
 - A field that we don't know can't be continued, unless it's user-defined (`X-`, `XS-` and so on).

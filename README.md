@@ -32,7 +32,8 @@ An empty list is still just its name. The order, the spacing, the comments and t
 same as without it. Give it alone, or before or after one of `--check`, `--diff` and `--write`,
 which then go by the tall copy, as in `controlfmt --check --tall .`
 
-dpkg-deb refuses a tall list, so `--tall` makes no difference to the lists that it would read:
+dpkg-deb refuses a tall list, so `--tall` makes no difference to the lists that it would read, and
+gives no message about them:
 - those in a binary package's control file, such as DEBIAN/control, which is any file whose first
   stanza has a Package
 - those such as `XB-Depends`, whose lines dpkg copies into a built file
@@ -121,6 +122,14 @@ The first of these that applies:
 - One space follows a field's colon, and one empty line separates stanzas. Stanzas and fields keep
   their order, and the continuation lines of all other fields are copied exactly.
 
+If a file builds a package or a source package, its copy builds the same one, in either style,
+within these limits:
+- The order of a list's groups may differ.
+- Where two groups offer the same alternatives in different orders, as in
+  `postfix | exim4, exim4 | postfix`, dpkg keeps one, and sorting may change which. The same goes
+  for two spellings of one dependency, as in `foo (>= 1), foo (>= 0:1)`.
+- What a variable stands for isn't seen, nor is a quote in another file.
+
 ## What it checks
 It reports bad UTF-8, lines that aren't fields, bad field names, repeated fields and forbidden
 continuation lines. In dependency lists it checks package names, `:any` and other qualifiers,
@@ -160,14 +169,14 @@ About a file and its copy:
 - **A forbidden continuation line is always reported.** If an indented line follows a one-line
   field, or no field, the file is refused and that line is among its mistakes. Below a line that
   can't be read at all, only the unreadable line is sure to be named.
-- An unindented line that isn't a field or a comment, such as `${misc:Depends},`, is always reported.
+- An unindented line that isn't a field or a comment is always reported, as `${misc:Depends},` is.
   So is a line of only white space that has a form feed or a vertical tab.
 - **Tidying never changes what the file says.** Stanzas and fields keep their order, and no comment
   is lost. A dependency list has the same groups, each with its comments and with its alternatives
   in their order. Any other field keeps its value and the lines below it, so a description keeps
   its lines and indentation. The spaces around a value may change, and CR LF becomes LF.
 - In a list that allows no alternatives, **the entries for one package keep their order.**
-- **A list that's quoted as `${S:NAME}` keeps its value and its lines,** like any other field.
+- **A quoted list in the first stanza keeps its value and its lines,** as a description does.
 - **Formatting the copy again in the same style changes nothing,** and a copy is never refused.
 - **Adding a group to a tall list adds one line to the copy,** and changes no other, comments aside.
   That doesn't cover a group that changes which lists are quoted.
@@ -179,6 +188,7 @@ About the command:
 - With no option, or just `--tall`, an accepted file's whole copy is all that goes to standard
   output. If printing fails, it exits with 2. A refused file gets no copy and exits with 1. Each
   mistake that was found is printed, in the order of the lines, and there's always at least one.
+- If printing the help fails, it exits with 2.
 - **Only `--write` changes a file,** and only by replacing it with its copy. A tidy file, or one
   with mistakes, is never written.
 - **The options agree on which files are untidy.** Each untidy file gets its name printed, its diff
@@ -188,12 +198,7 @@ About the command:
 - No input makes it panic, and tidying always ends.
 
 **It isn't proved that dpkg builds the same package from a copy.** The proofs go by this project's
-own account of the format, and only tests compare that with dpkg. Two rare exceptions are known, and
-REVIEWS.md has the details:
-- dpkg merges some entries for one package differently once they're sorted. The copy of
-  `Conflicts: foo:i386, foo (<< 2)` builds a package that conflicts with every foo.
-- Folding a list also changes any field that quotes it, as by `${S:Build-Depends}`. That can alter a
-  description, or stop the build.
+own account of the format, and only tests compare that with dpkg.
 
 These too are only tested:
 - Which words count as a package name, a version, an architecture or a profile.
@@ -209,11 +214,12 @@ These too are only tested:
 
 The tests use examples, a model on generated files of every kind, and damaged files, whose meaning a
 separate reader compares before and after. Scripts check that dpkg's own parser reads the same
-meaning before and after, that dpkg-deb builds the same package, and that large files work, all in
-both styles, and that the files which dpkg writes for a sample package are accepted. The options are
-compared with a model on generated trees, and `--write` meets a simulated kill, power loss, failing
-disk, editor or second run at each of its file operations. A script applies diffs with the real
-`patch`. No rule is left to a check at run time.
+meaning before and after, that it merges short lists of one package's entries in the same way, that
+dpkg-deb builds the same package, and that large files work, all in both styles, and that the files
+which dpkg writes for a sample package are accepted. The options are compared with a model on
+generated trees, and `--write` meets a simulated kill, power loss, failing disk, editor or second
+run at each of its file operations. A script applies diffs with the real `patch`. No rule is left to
+a check at run time.
 
 To read the claims, start with `tidy` in `src/control.stet`, and then `src/promises.stet`,
 `src/main.stet` and `src/batch.stet`. The lemmas are in `src/proofs/`. The claims go by

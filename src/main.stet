@@ -139,7 +139,12 @@ fn print_copy(style: Style, file: cli.FileOrDash?) -> u8 {
   respond(style, name, input)
 }
 
-fn print_help(help: [LogLine]) -> u8 { print(help.map(line => "{line}\n").join("")) }
+fn print_help(help: [LogLine]) -> u8 {
+  claim result == 0 or (result == 2 and Log.line called)
+  claim (result == 2) == (io.with_stdout failed _)
+
+  print(help.map(line => "{line}\n").join(""))
+}
 
 fn main() -> u8 {
   // Unless the command line is wrong or asks for help, the one job that it names is done, and gives
