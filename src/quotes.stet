@@ -64,7 +64,7 @@ fn add_from_line(edit names: Set<List<u8>>, text: [u8]) {
     }
   }
 
-  if not text.has('$') { return }
+  if not text.contains(opening) { return }
   for at in 0..text.size {
     if name_quoted_by(text[at..]) is some(name) { names.add(name) }
   }
