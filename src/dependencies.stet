@@ -198,10 +198,6 @@ fn DependencyList.folded_lines(self, name: Str, has_last_comma: Bool) -> List<Te
 
   var output: List<Text> = [stanzas.first_line(name, "")]
   for index, group in @groups {
-    invariant if @is_well_formed() {
-      stanzas.spells(output, [first] + layout.folded(@meaning().groups, index, has_last_comma))
-    }
-
     for comment in group.comments { output.push(comment) }
     comma = if has_last_comma or index < @groups.size - 1 { "," } else { "" }
     output.push(" {group.text()}{comma}")

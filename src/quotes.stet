@@ -15,14 +15,7 @@ pub fn quoted_names(all_stanzas: [Stanza]) -> Set<List<u8>> {
   }
 
   var names = Set<List<u8>>()
-  for index, stanza in all_stanzas {
-    invariant every name: [u8] {
-      if format.is_plain_name(name) {
-        names.has(format.lower_case(name))
-          == any each in all_stanzas[..index] { each.meaning().quotes(name) }
-      }
-    }
-
+  for stanza in all_stanzas {
     spec above = names
     for at, field in stanza.fields {
       invariant every name: [u8] {

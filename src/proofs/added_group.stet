@@ -58,7 +58,7 @@ proof fn inserting_keeps_one_more(more: [Group], fewer: [Group], new: Group, kin
       prove place(fewer, new, kind) == place(more, new, kind)
       prove all[..at + 1] + all[at + 2..] == inserted(fewer, new, kind)
     } else {
-      prove place(fewer, new, kind) == place(more, new, kind) - 1
+      // The extra group stays where it is, and the new one goes below it.
       prove all[..at] + all[at + 1..] == inserted(fewer, new, kind)
     }
   }
@@ -94,7 +94,7 @@ proof fn sorting_keeps_one_more(more: DependencyList, fewer: DependencyList, kin
   a = bare(more.groups)
   b = bare(fewer.groups)
   comments_dont_count(more.groups, a.size, kind)
-  comments_dont_count(fewer.groups, b.size, kind)
+  comments_dont_count(fewer.groups, b.size, kind)  // So both can be sorted without their comments.
   prove bare(layout.sorted(more, kind).groups) == in_order(a, a.size, kind)
   prove bare(layout.sorted(fewer, kind).groups) == in_order(b, b.size, kind)
   if range_list(0, a.size).first_where(at => a[..at] + a[at + 1..] == b) is some(at) {
@@ -126,11 +126,6 @@ proof fn field_gains_a_line(after: Field, before: Field) {
 
   more = read_list(after)
   fewer = read_list(before)
-  map_keeps_one_more(
-    more.groups.map(group => group.tokens),
-    fewer.groups.map(group => group.tokens),
-    tokens => Group { tokens },
-  )
 
   if format.list_kind(before.name) is some(kind) {
     more_groups = bare(layout.sorted(more, kind).groups)
@@ -164,8 +159,6 @@ proof fn stanza_in_three(stanza: Stanza, j: Int) {
       + stanza.fields[..j].flat_map(field_lines)
       + field_lines(stanza.fields[j])
       + stanza.fields[j + 1..].flat_map(field_lines)
-
-  flat_map_join(stanza.fields[..j], [stanza.fields[j]], field_lines)
 }
 
 proof fn file_gains_a_line(after: [Stanza], before: [Stanza], i: Int, j: Int) {

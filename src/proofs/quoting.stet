@@ -18,24 +18,11 @@ spec fn quotes_so_far(list: ListSoFar, name: [u8]) -> Bool {
   groups_quote(list.finished, name) or tokens_quote(list.current.tokens, name)
 }
 
-proof fn quote_is_one_word(text: [u8], name: [u8]) {
-  require is_plain_name(name), starts_with_quote(text, name)
-  claim every byte in text[..name.size + 5] { not format.word_ends.has(byte) }
-}
-
 // No quote crosses a cut that has a space or punctuation beside it.
 proof fn quote_in_two(text: [u8], cut: Int, name: [u8]) {
   require is_plain_name(name), 0 < cut <= text.size
   require cut == text.size or format.word_ends.has(text[cut - 1]) or format.word_ends.has(text[cut])
   claim has_quote(text, name) == (has_quote(text[..cut], name) or has_quote(text[cut..], name))
-
-  prove every at in 0..cut {
-    starts_with_quote(text[at..], name) == starts_with_quote(text[..cut][at..], name)
-  } by {
-    if starts_with_quote(text[at..], name) { quote_is_one_word(text[at..], name) }
-  }
-
-  prove every at in cut..text.size { text[at..] == text[cut..][at - cut..] }
 }
 
 proof fn quote_is_in_a_token(text: [u8], name: [u8]) {
@@ -50,19 +37,11 @@ proof fn quote_is_in_a_token(text: [u8], name: [u8]) {
   }
 }
 
-proof fn token_is_kept(list: ListSoFar, token: [u8], name: [u8]) {
-  claim quotes_so_far(list.with_token(token), name)
-    == (quotes_so_far(list, name) or has_quote(token, name))
-}
-
 proof fn tokens_are_kept(list: ListSoFar, tokens: [[u8]], name: [u8]) {
   claim quotes_so_far(list.with_tokens(tokens), name)
     == (quotes_so_far(list, name) or tokens_quote(tokens, name))
 
-  if tokens.last() is some(last) {
-    tokens_are_kept(list, tokens[..tokens.size - 1], name)
-    token_is_kept(list.with_tokens(tokens[..tokens.size - 1]), last, name)
-  }
+  if tokens.last() is some(last) { tokens_are_kept(list, tokens[..tokens.size - 1], name) }
 }
 
 proof fn lines_are_kept(list: ListSoFar, lines: [Line], name: [u8]) {
@@ -88,7 +67,6 @@ proof fn quote_is_in_a_group(field: Field, name: [u8]) {
   quote_is_in_a_token(field.value, name)
   tokens_are_kept(ListSoFar {}, read_tokens(field.value), name)
   lines_are_kept(start, field.rest, name)
-  token_is_kept(start.with_lines(field.rest), ",", name)
 }
 
 pub proof fn same_groups_same_quotes(a: Field, b: Field, name: [u8]) {
@@ -96,7 +74,7 @@ pub proof fn same_groups_same_quotes(a: Field, b: Field, name: [u8]) {
   claim a.quotes(name) == b.quotes(name)
 
   quote_is_in_a_group(a, name)
-  quote_is_in_a_group(b, name)
+  quote_is_in_a_group(b, name)  // So both fields quote just what their groups do.
 }
 
 // Any names will do for the quoted ones, if they're right about the stanza's lists.

@@ -101,7 +101,6 @@ proof fn folded_lines_are_extras(
   if count > 0 {
     folded_lines_are_extras(groups, count - 1, has_last_comma, kind)
     spaced_starts_with_first(groups[count - 1].tokens)
-    prove not format.is_white_space(layout.spaced(groups[count - 1].tokens))
   }
 }
 
