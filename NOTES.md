@@ -1,11 +1,5 @@
 # Notes
 
-## Open questions
-- **Should rule 7's second limit cover any two groups that mean the same?** dpkg also keeps just one
-  of `foo (>= 1), foo (>= 0:1)`, or of `foo [i386 amd64], foo [amd64 i386]` in a Build-Depends, and
-  sorting may change which. The built list is then spelled differently, but asks for the same
-  packages. The ticket has lists that allow alternatives sorted as before, so they are.
-
 ## Rules that must always hold
 1. A continuation line where none is allowed is always reported, with its line number.
 2. No dependency is lost, added or altered, and alternatives stay together in the order I wrote them.
@@ -18,7 +12,8 @@
    within these limits:
    - The order of a list's groups may differ.
    - Where two groups offer the same alternatives in different orders, as in
-     `postfix | exim4, exim4 | postfix`, dpkg keeps one, and sorting may change which.
+     `postfix | exim4, exim4 | postfix`, dpkg keeps one, and sorting may change which. The same goes
+     for two spellings of one dependency, as in `foo (>= 1), foo (>= 0:1)`.
    - What a variable stands for isn't seen, nor is a quote in another file.
 8. After `--write`, every file holds its old bytes or exactly the copy that the plain command prints
    for it, even if the disk fills or the run is killed.
