@@ -15,6 +15,14 @@ test "a byte order mark is dropped, and CR LF becomes LF" {
   expect tidy("\u{feff}A: 1\r\n\r\nDescription: 2\r\n 3\r\n") == "A: 1\n\nDescription: 2\n 3\n"
 }
 
+test "one run tidies a file's line ends, blank lines, spacing and lists together" {
+  input = "\u{feff}\r\nSource:\tss \r\n \t\r\n\r\nPackage: pp\r\nDepends: ,zz|aa,,bb,bb,\r\n"
+    + "Description:d\r\n two  spaces \r\n .\r\n\t* b, a\r\n\r\n"
+  expect tidied(input)
+    == "Source: ss\n\nPackage: pp\nDepends: bb, bb, zz | aa\n"
+      + "Description: d\n two  spaces \n .\n\t* b, a\n"
+}
+
 test "a description keeps its lines, indentation and trailing spaces" {
   text = "Description: é, b|a\n one  two \n .\n   * item\n\ttab\n # no comment\n Depends: z, a\n"
   expect tidy(text) == text
@@ -30,6 +38,8 @@ test "a field may appear once in a stanza, however it's capitalized" {
     Problem { line: 3, reason: :duplicate_field("a", 1) },
     Problem { line: 4, reason: :duplicate_field("A", 1) },
   ]
+  expect problems_in("Package: pp\nDepends: aa\nDEPENDS: bb\n")
+    == [Problem { line: 3, reason: :duplicate_field("DEPENDS", 2) }]
 }
 
 test "a file needs a field" {
@@ -150,6 +160,11 @@ test "the other lists may not" {
     == [Problem { line: 2, reason: :alternatives_not_allowed }]
 }
 
+test "a forbidden alternative is reported on its own line of the list" {
+  expect problems_in("Package: pp\nConflicts: aa,\n bb | cc\n")
+    == [Problem { line: 3, reason: :alternatives_not_allowed }]
+}
+
 test "what's provided or built in can only have an exact version" {
   name = each("Provides", "Built-Using", "Static-Built-Using")
   expect problems_in("{name}: a, b (= 1),\n c (>= 1)\nBreaks: d (<< 1)\n")
@@ -196,6 +211,12 @@ test "a list in a debian/control is folded when it's wider than 79 columns" {
     == "# c\n\nSource: s\n\nDepends: b | a, {long}\n"
   expect tidied("# c\n\nSource: s\n\nDepends: {long}z, b|a")
     == "# c\n\nSource: s\n\nDepends:\n b | a,\n {long}z\n"
+}
+
+test "a list's name counts towards its width, and its old line breaks don't" {
+  (b, c) = ("b".repeat(32), "c".repeat(32))
+  expect tidied("Source: ss\n\nPackage: pp\nDepends: {c},\n {b},aa\nSuggests: {c},{b},aa\n")
+    == "Source: ss\n\nPackage: pp\nDepends: aa, {b}, {c}\nSuggests:\n aa,\n {b},\n {c}\n"
 }
 
 test "in any other file, a wide list goes on one line" {
@@ -406,6 +427,14 @@ test "only the first stanza's lists can be quoted" {
     == "Breaks: z,a\n\nBreaks: a, z\nX-Note: $\{S:Breaks}\n"
 }
 
+test "a list that's named by a small s, or isn't in the first stanza, is still made tall" {
+  description = "Description: d\n $\{s:Build-Depends} and $\{S:Breaks}\n"
+  input = "Source: ss\nBuild-Depends: zz,aa\n\nPackage: pp\nBreaks: zz,aa\nXB-Depends:  zz,aa\n"
+  expect tidied(input + description, :tall)
+    == "Source: ss\nBuild-Depends:\n aa,\n zz,\n\n"
+      + "Package: pp\nBreaks:\n aa,\n zz,\nXB-Depends: zz,aa\n{description}"
+}
+
 test "a variable or a URL that has lost its indentation is reported" {
   expect problems_in("Source: ss\n\nPackage: pp\nDepends: zz,\n$\{misc:Depends},\nDescription: d\n")
       .map(problem => problem.line)
@@ -429,9 +458,22 @@ test "such a line is reported wherever it is, whether or not it's indented" {
 }
 
 test "it doesn't hide a forbidden continuation line below it" {
-  expect problems_in("Package: a\n \u{c}\n b\n") == [
+  expect problems_in("Package: pp\n \u{c}\n more\n") == [
     Problem { line: 2, reason: :only_white_space },
     Problem { line: 3, reason: :must_be_one_line("Package") },
+  ]
+}
+
+test "the lines below an unindented false blank belong to no field, and aren't reported" {
+  expect problems_in("{each("Package", "Depends")}: a\n\u{c}\n b\n")
+    == [Problem { line: 2, reason: :only_white_space }]
+}
+
+test "a list is still checked at an indented false blank, and below it" {
+  expect problems_in("Depends: a,\n \u{c}\n , b c\n") == [
+    Problem { line: 2, reason: :only_white_space },
+    Problem { line: 2, reason: :unexpected("a package name", "\u{c}") },
+    Problem { line: 3, reason: :unexpected("',' or '|'", "c") },
   ]
 }
 

@@ -203,6 +203,15 @@ test "--diff reads standard input, and shows a missing line feed" with scenarios
   })
 }
 
+test "--diff shows a missing line feed after a list that's otherwise tidy" with scenarios {
+  stdout = "--- a/<stdin>\n+++ b/<stdin>\n@@ -1,2 +1,2 @@\n Package: pp\n"
+    + "-Depends: aa\n\\ No newline at end of file\n+Depends: aa\n"
+  with_files([], () => {
+    expect run_command("--diff", input: "Package: pp\nDepends: aa")
+      == CommandResult { exit_code: 3, stdout }
+  })
+}
+
 test "two options together are a wrong command line" with scenarios {
   stderr = "controlfmt: only one of --check, --diff and --write may be given (see --help)\n"
   with_files([("a", untidy)], () => {
@@ -379,6 +388,15 @@ test "--tall alone prints one file's tall copy, or its mistakes" with scenarios 
     stderr = "<stdin>:4: expected ',' or '|', but found 'zlib1g-dev'\n"
     expect run_command("--tall", input: "Source: aa\nBuild-Depends:\n cmake\n zlib1g-dev,\n")
       == CommandResult { exit_code: 1, stderr }
+  })
+}
+
+test "--tall puts a binary package's list on one line, however wide it is" with scenarios {
+  (b, c) = ("b".repeat(32), "c".repeat(32))
+  folded = "Package: pp\nSource: ss\nSuggests: {c},\n {b},\n aa\n"
+  with_files([("DEBIAN/control", folded)], () => {
+    expect run_command("--tall DEBIAN/control")
+      == CommandResult { stdout: "Package: pp\nSource: ss\nSuggests: aa, {b}, {c}\n" }
   })
 }
 
