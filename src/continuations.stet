@@ -4,9 +4,9 @@ import ./format
 import ./lines { Line }
 import ./problems { Problem, Reason }
 
-// Each continuation line's message repeats the field's name. Quoting a huge name in full would turn
+// Each continuation line's message repeats the field's name. Showing a huge name in full would turn
 // a small file into gigabytes of messages.
-const max_quoted_name = 80
+const max_name_in_message = 80
 
 // Returns why a continuation line can't follow `owner`, or none if it can. After an unreadable line
 // we can't tell, and that line is reported itself.
@@ -14,7 +14,7 @@ fn refusal(owner: Line) -> Reason? {
   match owner {
     :blank => :nothing_to_continue
     :field(name, _) if not fields.kind_of(name).may_continue() =>
-      :must_be_one_line(name.first_bytes(max_quoted_name))
+      :must_be_one_line(name.first_bytes(max_name_in_message))
     else => none
   }
 }

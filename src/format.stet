@@ -35,7 +35,7 @@ pub spec fn list_kind(name: [u8]) -> ListKind? {
 
 // A list such as XB-Depends is only checked, since dpkg copies its lines into a built file.
 pub spec fn is_tidied_list(name: [u8]) -> Bool {
-  claim if result { is_plain_name(name) }
+  claim if result { could_name_a_list(name) }
 
   list_kind(name) is not none and not is_user_defined(name)
 }
@@ -185,8 +185,9 @@ pub spec fn Stanza.has_repeated_field(self) -> Bool {
 // ## Quotes
 // dpkg replaces ${S:Build-Depends} by that field of the first stanza, with its line breaks.
 
-// Every list that's tidied has such a name.
-pub spec fn is_plain_name(name: [u8]) -> Bool {
+// A quote only matters if it's of a list that would be tidied, so the code and the lemmas only
+// follow the quotes of such names. These have no space or punctuation, which tidying could change.
+pub spec fn could_name_a_list(name: [u8]) -> Bool {
   every byte in name { byte is 'a'..='z' | 'A'..='Z' | '-' }
 }
 

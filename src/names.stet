@@ -23,8 +23,8 @@ pub fn below(folder: Str, found: Str) -> Text {
   "{rest}/{found}"
 }
 
-// Quotes a name as C does a string, which is the form that git prints and patch reads.
-fn quoted(name: [u8]) -> List<u8> {
+// Writes a name as a string in C, which is the form that git prints and patch reads.
+fn c_string(name: [u8]) -> List<u8> {
   var out: List<u8> = ['"']
   for byte in name {
     match byte {
@@ -42,7 +42,7 @@ fn quoted(name: [u8]) -> List<u8> {
 // feed would make it look like two names.
 pub fn line(name: Str) -> List<u8> {
   bytes = system.raw_name_bytes(name)
-  concat([if bytes.has('\n') { quoted(bytes) } else { bytes }, "\n"])
+  concat([if bytes.has('\n') { c_string(bytes) } else { bytes }, "\n"])
 }
 
 // The two lines above a file's hunks.
@@ -54,6 +54,6 @@ pub fn diff_header(name: Str) -> List<u8> {
 // tab.
 fn for_patch(name: Str) -> List<u8> {
   bytes = system.raw_name_bytes(name)
-  if bytes.any(byte => byte < ' ') or bytes.ends_with(" ") { return quoted(bytes) }
+  if bytes.any(byte => byte < ' ') or bytes.ends_with(" ") { return c_string(bytes) }
   if bytes.has(' ') { bytes + ['\t'] } else { bytes }
 }

@@ -8,7 +8,7 @@ const opening = "$\{S:"
 // The names are in lower case. Only those that a dependency list could have are looked for.
 pub fn quoted_names(all_stanzas: [Stanza]) -> Set<List<u8>> {
   claim every name: [u8] {
-    if format.is_plain_name(name) {
+    if format.could_name_a_list(name) {
       result.has(format.lower_case(name))
         == any stanza in all_stanzas { stanza.meaning().quotes(name) }
     }
@@ -19,7 +19,7 @@ pub fn quoted_names(all_stanzas: [Stanza]) -> Set<List<u8>> {
     spec above = names
     for at, field in stanza.fields {
       invariant every name: [u8] {
-        if format.is_plain_name(name) {
+        if format.could_name_a_list(name) {
           names.has(format.lower_case(name))
             == (above.has(format.lower_case(name))
               or any each in stanza.fields[..at] { each.meaning().quotes(name) })
@@ -35,7 +35,7 @@ pub fn quoted_names(all_stanzas: [Stanza]) -> Set<List<u8>> {
 
 fn add_from_field(edit names: Set<List<u8>>, field: Field) {
   claim every name: [u8] {
-    if format.is_plain_name(name) {
+    if format.could_name_a_list(name) {
       names.has(format.lower_case(name))
         == ((old names).has(format.lower_case(name)) or field.meaning().quotes(name))
     }
@@ -51,7 +51,7 @@ const name_bytes = ascii_set_where(c => c.is_letter() or c == '-')
 
 fn add_from_line(edit names: Set<List<u8>>, text: [u8]) {
   claim every name: [u8] {
-    if format.is_plain_name(name) {
+    if format.could_name_a_list(name) {
       names.has(format.lower_case(name))
         == ((old names).has(format.lower_case(name)) or format.has_quote(text, name))
     }
@@ -66,7 +66,7 @@ fn add_from_line(edit names: Set<List<u8>>, text: [u8]) {
 // Returns none unless the text starts with a quote.
 fn name_quoted_by(text: [u8]) -> List<u8>? {
   claim every name: [u8] {
-    if format.is_plain_name(name) {
+    if format.could_name_a_list(name) {
       (result == format.lower_case(name)) == format.starts_with_quote(text, name)
     }
   }

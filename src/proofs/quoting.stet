@@ -1,7 +1,7 @@
 // Tidying a list neither adds a quote to it nor drops one, since a quote lies within one token.
 import ../dependencies { Folding }
 import ../format {
-  Field, Group, Line, ListSoFar, Stanza, has_quote, is_plain_name, read_list, read_tokens,
+  Field, Group, Line, ListSoFar, Stanza, has_quote, could_name_a_list, read_list, read_tokens,
   starts_with_quote,
 }
 import ../layout { tidied_stanza }
@@ -20,13 +20,13 @@ spec fn quotes_so_far(list: ListSoFar, name: [u8]) -> Bool {
 
 // No quote crosses a cut that has a space or punctuation beside it.
 proof fn quote_in_two(text: [u8], cut: Int, name: [u8]) {
-  require is_plain_name(name), 0 < cut <= text.size
+  require could_name_a_list(name), 0 < cut <= text.size
   require cut == text.size or format.word_ends.has(text[cut - 1]) or format.word_ends.has(text[cut])
   claim has_quote(text, name) == (has_quote(text[..cut], name) or has_quote(text[cut..], name))
 }
 
 proof fn quote_is_in_a_token(text: [u8], name: [u8]) {
-  require is_plain_name(name)
+  require could_name_a_list(name)
   decreases text.size
   claim has_quote(text, name) == tokens_quote(read_tokens(text), name)
 
@@ -45,7 +45,7 @@ proof fn tokens_are_kept(list: ListSoFar, tokens: [[u8]], name: [u8]) {
 }
 
 proof fn lines_are_kept(list: ListSoFar, lines: [Line], name: [u8]) {
-  require is_plain_name(name)
+  require could_name_a_list(name)
   claim quotes_so_far(list.with_lines(lines), name)
     == (quotes_so_far(list, name)
       or any line in lines { line is :continuation(text) and has_quote(text, name) })
@@ -60,7 +60,7 @@ proof fn lines_are_kept(list: ListSoFar, lines: [Line], name: [u8]) {
 }
 
 proof fn quote_is_in_a_group(field: Field, name: [u8]) {
-  require is_plain_name(name)
+  require could_name_a_list(name)
   claim field.quotes(name) == groups_quote(read_list(field).groups, name)
 
   start = ListSoFar {}.with_tokens(read_tokens(field.value))
@@ -70,7 +70,7 @@ proof fn quote_is_in_a_group(field: Field, name: [u8]) {
 }
 
 pub proof fn same_groups_same_quotes(a: Field, b: Field, name: [u8]) {
-  require is_plain_name(name), is_permutation(read_list(a).groups, read_list(b).groups)
+  require could_name_a_list(name), is_permutation(read_list(a).groups, read_list(b).groups)
   claim a.quotes(name) == b.quotes(name)
 
   quote_is_in_a_group(a, name)
@@ -81,7 +81,7 @@ pub proof fn same_groups_same_quotes(a: Field, b: Field, name: [u8]) {
 pub proof fn only_lists_count(stanzas: [Stanza], i: Int, folding: Folding, names: [[u8]]) {
   require 0 <= i < stanzas.size
   require every field in stanzas[i].fields {
-    if is_plain_name(field.name) {
+    if could_name_a_list(field.name) {
       names.has(format.lower_case(field.name)) == format.is_quoted(stanzas, i, field.name)
     }
   }

@@ -38,7 +38,7 @@ proof fn kind_of_file_stays(stanzas: [Stanza], style: Style) {
 }
 
 proof fn quotes_stay(input: [u8], style: Style, at: Int, name: [u8]) {
-  require format.is_readable(input), format.is_plain_name(name)
+  require format.is_readable(input), format.could_name_a_list(name)
 
   spec stanzas = format.read(input)
   spec once = tidied_stanzas(stanzas, style)
