@@ -1,14 +1,12 @@
 // Turns a control file's bytes into a tidied copy, or into a list of all that's wrong with it.
 import ./continuations
-import ./dependencies { Folding }
-import ./fields
+import ./dependencies
 import ./format
 import ./grammar
 import ./layout
 import ./lines
+import ./plans { Plan, Treatment }
 import ./problems { Problem }
-import ./proofs/quoting
-import ./quotes
 import ./stanzas { Field, Stanza }
 
 // The problems are in the order of their lines.
@@ -60,24 +58,10 @@ pub fn tidy(input: [u8], style: Style = :compact) -> Text {
   output
 }
 
-fn choose_folding(all_stanzas: [Stanza], style: Style) -> Folding {
-  claim result == layout.folding_of(all_stanzas.map(stanza => stanza.meaning()), style)
-
-  first = all_stanzas.first_where(stanza => not stanza.fields.is_empty()) else Stanza {}
-
-  // dpkg-deb reads a binary package's control file, and refuses our folding in either style.
-  if first.has_field("Package") { return :one_line }
-  if style == :tall { return :tall }
-
-  // Policy 7.1 only lets a debian/control fold its lists. A .dsc or a .changes starts with a Source
-  // too, but has a Format.
-  if first.has_field("Source") and not first.has_field("Format") { :if_too_wide } else { :one_line }
-}
-
 // The result is only complete if nothing was added to `found`.
 fn tidy_stanzas(all_stanzas: [Stanza], style: Style, edit found: List<Problem>) -> Text {
   spec is_in_line_order = every stanza in all_stanzas { stanza.is_in_line_order() }
-  spec tidied = layout.tidied_stanzas(all_stanzas.map(stanza => stanza.meaning()), style)
+  spec tidied = layout.tidied_stanzas(stanzas.meanings(all_stanzas), style)
   claim (old found).is_prefix_of(found)
   claim if is_in_line_order {
     (found.size == old found.size)
@@ -86,10 +70,9 @@ fn tidy_stanzas(all_stanzas: [Stanza], style: Style, edit found: List<Problem>) 
 
   claim if found.size == old found.size { result == layout.written(layout.file_lines(tidied)) }
 
-  folding = choose_folding(all_stanzas, style)
-  first = all_stanzas.find_where(stanza => not stanza.fields.is_empty())
+  plan = Plan(all_stanzas, style)
   var output = ""
-  for index, stanza in all_stanzas {
+  for index in 0..all_stanzas.size {
     invariant (old found).is_prefix_of(found)
     invariant if is_in_line_order {
       (found.size == old found.size)
@@ -100,38 +83,29 @@ fn tidy_stanzas(all_stanzas: [Stanza], style: Style, edit found: List<Problem>) 
       output == layout.written(layout.file_lines(tidied[..index]))
     }
 
-    // Only the first stanza's fields can be quoted.
-    quoted = if first == index { quotes.quoted_names(all_stanzas) } else { Set<List<u8>>() }
-    proof quoting.only_lists_count(
-      all_stanzas.map(each => each.meaning()),
-      index,
-      folding,
-      quoted.keys(),
-    )
+    prove tidied[index] == layout.tidied_stanza(stanzas.meanings(plan.stanzas), index, plan.folding)
     if index > 0 { output.add("\n") }
-    add_stanza(edit output, stanza, folding, quoted, edit found)
+    add_stanza(edit output, plan, index, edit found)
   }
 
   output
 }
 
-fn add_stanza(
-  edit output: Text,
-  stanza: Stanza,
-  folding: Folding,
-  quoted: Set<List<u8>>,
-  edit found: List<Problem>,
-) {
-  spec tidied = layout.tidied_stanza(stanza.meaning(), folding, quoted.keys())
+fn add_stanza(edit output: Text, plan: Plan, stanza_index: Int, edit found: List<Problem>) {
+  require 0 <= stanza_index < plan.stanzas.size
+
+  spec given = plan.stanzas[stanza_index]
+  spec tidied = layout.tidied_stanza(stanzas.meanings(plan.stanzas), stanza_index, plan.folding)
   claim (old found).is_prefix_of(found)
-  claim if stanza.is_in_line_order() {
-    (found.size == old found.size) == grammar.is_valid_stanza(stanza.meaning())
+  claim if given.is_in_line_order() {
+    (found.size == old found.size) == grammar.is_valid_stanza(given.meaning())
   }
 
   claim if found.size == old found.size {
     output == old output + layout.written(layout.stanza_lines(tidied))
   }
 
+  stanza = plan.stanzas[stanza_index]
   found.append(stanza.check_duplicates())
   for index, comment in stanza.comments {
     invariant output == old output + layout.written(layout.comment_lines(tidied.comments)[..index])
@@ -154,7 +128,7 @@ fn add_stanza(
         )
     }
 
-    field_lines = tidy_field(field, folding, quoted, edit found)
+    field_lines = tidy_field(field, plan.treatment(stanza_index, field.name), edit found)
     spec above = output
     for at, line in field_lines {
       invariant if found.size == old found.size {
@@ -166,33 +140,29 @@ fn add_stanza(
   }
 }
 
-fn tidy_field(
-  field: Field,
-  folding: Folding,
-  quoted: Set<List<u8>>,
-  edit found: List<Problem>,
-) -> List<Text> {
-  spec tidied = if quoted.has(format.lower_case(field.name)) {
-    field.meaning()
+fn tidy_field(field: Field, treatment: Treatment, edit found: List<Problem>) -> List<Text> {
+  proved require treatment.list_kind() == format.list_kind(field.name)
+
+  spec tidied = if treatment is :tidy(_, folding) {
+    layout.tidied_list(field.meaning(), folding)
   } else {
-    layout.tidied_field(field.meaning(), folding)
+    field.meaning()
   }
 
   claim (old found).is_prefix_of(found)
   claim (found.size == old found.size) == grammar.is_valid_field(field.meaning())
   claim if found.size == old found.size { stanzas.spells(result, layout.field_lines(tidied)) }
 
-  match fields.kind_of(field.name) {
-    :relationship(kind) if not quoted.has(field.name.bytes.lower_ascii()) => {
+  match treatment {
+    :keep => field.unchanged_lines()
+    :check(kind) => {
+      _ = dependencies.parse(field, kind, edit found)
+      field.unchanged_lines()
+    }
+    :tidy(kind, folding) => {
       var list = dependencies.parse(field, kind, edit found)
       list.sort(kind)
       list.lines(field.name, folding)
     }
-    // dpkg copies the lines of these into a built file.
-    :relationship(kind) | :copied_list(kind) => {
-      _ = dependencies.parse(field, kind, edit found)
-      field.unchanged_lines()
-    }
-    :simple | :folded | :multiline | :user_defined => field.unchanged_lines()
   }
 }

@@ -6,7 +6,6 @@ pub type Kind =
   | folded                  // Line breaks mean nothing.
   | multiline               // Line breaks matter.
   | relationship(ListKind)  // A dependency list, which is folded.
-  | copied_list(ListKind)   // One such as XB-Depends, whose lines dpkg copies into a built file.
   | user_defined            // It could be any of those, so its lines have to be left alone.
 
 pub table ListKind | allows_alternatives: Bool | allows_version_ranges: Bool {
@@ -18,7 +17,7 @@ pub table ListKind | allows_alternatives: Bool | allows_version_ranges: Bool {
 pub fn Kind.may_continue(self) -> Bool {
   match self {
     :simple => false
-    :folded | :multiline | :relationship(_) | :copied_list(_) | :user_defined => true
+    :folded | :multiline | :relationship(_) | :user_defined => true
   }
 }
 
@@ -48,9 +47,7 @@ const destinations = ascii_set("sbc")
 pub fn kind_of(name: Str) -> Kind {
   // This table agrees with the one that the claims use.
   claim (result != :simple) == format.may_continue(name)
-  claim (result is :relationship(_)) == format.is_tidied_list(name)
-  claim format.list_kind(name)
-    == if result is :relationship(kind) | :copied_list(kind) { some(kind) } else { none }
+  claim format.list_kind(name) == if result is :relationship(kind) { some(kind) } else { none }
 
   lower_name = name.lower_ascii()
   if known_kind(lower_name) is some(kind) { return kind }
@@ -61,8 +58,14 @@ pub fn kind_of(name: Str) -> Kind {
   // dpkg copies XS-Vcs-Git into a built file as Vcs-Git, so it has to obey that field's rules. A
   // field that starts with just X- is never copied.
   if after_x.starts_with("-") { return :user_defined }
-  kind = known_kind(base_name) else return :user_defined
-  if kind is :relationship(list_kind) { :copied_list(list_kind) } else { kind }
+  known_kind(base_name) else :user_defined
+}
+
+// Tells a list such as XB-Depends from one such as Depends. No list's own name starts with an X.
+pub fn is_user_defined_list(name: Str) -> Bool {
+  claim if format.list_kind(name) is not none { result == format.is_user_defined(name) }
+
+  name.get(0) is some('x' | 'X')
 }
 
 test "a field's kind doesn't depend on its capitals" {
@@ -77,5 +80,5 @@ test "an unknown field is simple, unless it's user-defined" {
 
 test "a user-defined field that becomes a known one follows its rules" {
   expect kind_of(each("XS-Vcs-Git", "XC-Package-Type")) == :simple
-  expect kind_of("XB-Depends") == :copied_list(:choices)
+  expect kind_of("XB-Depends") == :relationship(:choices)
 }

@@ -16,7 +16,7 @@ spec fn base_name(name: [u8]) -> [u8] {
   if rest.starts_with("-") and not lower.starts_with("x-") { rest[1..] } else { lower }
 }
 
-spec fn is_user_defined(name: [u8]) -> Bool {
+pub spec fn is_user_defined(name: [u8]) -> Bool {
   lower = lower_case(name)
   lower.starts_with("x") and lower[1..].trim_start_chars(destinations).starts_with("-")
 }
@@ -31,13 +31,6 @@ pub spec fn list_kind(name: [u8]) -> ListKind? {
     "built-using" | "provides" | "static-built-using" => :exact_packages
     else => none
   }
-}
-
-// A list such as XB-Depends is only checked, since dpkg copies its lines into a built file.
-pub spec fn is_tidied_list(name: [u8]) -> Bool {
-  claim if result { could_name_a_list(name) }
-
-  list_kind(name) is not none and not is_user_defined(name)
 }
 
 spec fn is_known_one_line(name: [u8]) -> Bool {
@@ -176,6 +169,15 @@ pub spec fn read_stanzas(lines: [Line]) -> [Stanza] { stanzas_so_far(lines).all(
 
 pub spec fn read(text: [u8]) -> [Stanza] { read_stanzas(read_lines(text)) }
 
+// A file's first stanza is the first that has a field.
+pub spec fn find_first_stanza(stanzas: [Stanza]) -> Int? {
+  stanzas.find_where(stanza => stanza.fields.size > 0)
+}
+
+pub spec fn first_stanza_has(stanzas: [Stanza], lower_name: [u8]) -> Bool {
+  find_first_stanza(stanzas) is some(i) and stanzas[i].has_field(lower_name)
+}
+
 pub spec fn Stanza.has_repeated_field(self) -> Bool {
   any j in 0..@fields.size {
     any i in 0..j { lower_case(@fields[i].name) == lower_case(@fields[j].name) }
@@ -214,11 +216,19 @@ pub spec fn Stanza.quotes(self, name: [u8]) -> Bool {
 
 // Says whether the file quotes the field of this name in stanza i.
 pub spec fn is_quoted(stanzas: [Stanza], i: Int, name: [u8]) -> Bool {
-  stanzas.find_where(stanza => stanza.fields.size > 0) == i
-    and any stanza in stanzas { stanza.quotes(name) }
+  find_first_stanza(stanzas) == i and any stanza in stanzas { stanza.quotes(name) }
 }
 
 // ## Dependency lists
+
+// Says whether the field of this name in stanza i is a list that's tidied. A list is only checked
+// if dpkg copies its lines into a built file, as it does for XB-Depends and for one that's quoted.
+pub spec fn is_tidied_list(stanzas: [Stanza], i: Int, name: [u8]) -> Bool {
+  claim if result { could_name_a_list(name) }
+
+  is_copied = is_user_defined(name) or is_quoted(stanzas, i, name)
+  list_kind(name) is not none and not is_copied
+}
 
 pub const word_ends = ascii_set(" \t,|()[]<>=")
 

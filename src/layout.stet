@@ -88,45 +88,22 @@ pub spec fn list_field(name: [u8], list: DependencyList, folding: Folding) -> Fi
   }
 }
 
-// ## Files
-
-pub spec fn tidied_field(field: Field, folding: Folding) -> Field {
-  if not format.is_tidied_list(field.name) { return field }
+pub spec fn tidied_list(field: Field, folding: Folding) -> Field {
   kind = format.list_kind(field.name) else return field
   list_field(field.name, sorted(format.read_list(field), kind), folding)
 }
 
-// `quoted` has the names, in lower case, of the fields that are left as they are.
-pub spec fn tidied_stanza(stanza: Stanza, folding: Folding, quoted: [[u8]]) -> Stanza {
-  fields = stanza.fields.map(field => if quoted.has(format.lower_case(field.name)) {
-    field
-  } else {
-    tidied_field(field, folding)
-  })
-
-  Stanza { ..stanza, fields }
-}
-
-pub spec fn quoted_names(stanzas: [Stanza], i: Int) -> [[u8]] {
-  require 0 <= i < stanzas.size
-  claim every field in stanzas[i].fields {
-    result.has(format.lower_case(field.name)) == format.is_quoted(stanzas, i, field.name)
-  }
-
-  stanzas[i].fields
-    .filter(field => format.is_quoted(stanzas, i, field.name))
-    .map(field => format.lower_case(field.name))
-}
+// ## Files
 
 pub spec fn is_source_control(stanzas: [Stanza]) -> Bool {
-  first = stanzas.first_where(stanza => stanza.fields.size > 0) else return false
-  first.has_field("source") and not first.has_field("package") and not first.has_field("format")
+  format.first_stanza_has(stanzas, "source")
+    and not format.first_stanza_has(stanzas, "package")
+    and not format.first_stanza_has(stanzas, "format")
 }
 
 // Says whether this could be the control file that dpkg-deb builds a package from.
 pub spec fn is_binary_control(stanzas: [Stanza]) -> Bool {
-  stanzas.first_where(stanza => stanza.fields.size > 0) is some(first)
-    and first.has_field("package")
+  format.first_stanza_has(stanzas, "package")
 }
 
 pub spec fn folding_of(stanzas: [Stanza], style: Style) -> Folding {
@@ -136,9 +113,18 @@ pub spec fn folding_of(stanzas: [Stanza], style: Style) -> Folding {
   }
 }
 
+pub spec fn tidied_stanza(stanzas: [Stanza], i: Int, folding: Folding) -> Stanza {
+  require 0 <= i < stanzas.size
+
+  fields = stanzas[i].fields.map(field => {
+    if format.is_tidied_list(stanzas, i, field.name) { tidied_list(field, folding) } else { field }
+  })
+
+  Stanza { ..stanzas[i], fields }
+}
+
 pub spec fn tidied_stanzas(stanzas: [Stanza], style: Style) -> [Stanza] {
-  range_list(0, stanzas.size)
-    .map(i => tidied_stanza(stanzas[i], folding_of(stanzas, style), quoted_names(stanzas, i)))
+  range_list(0, stanzas.size).map(i => tidied_stanza(stanzas, i, folding_of(stanzas, style)))
 }
 
 pub spec fn line_text(line: Line) -> [u8] {

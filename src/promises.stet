@@ -9,24 +9,27 @@ import ./proofs/second_run
 import ./proofs/sorting
 import ./proofs/valid_copy
 
-// Only a dependency list may change, and only in its spacing and the order of its groups. A group
-// keeps its comments, and its tokens in their order, so its alternatives keep theirs.
-spec fn is_same_field(a: Field, b: Field) -> Bool {
-  if not format.is_tidied_list(a.name) { return a == b }
-
+// A list may change only in its spacing and the order of its groups. A group keeps its comments,
+// and its tokens in their order, so its alternatives keep theirs.
+spec fn is_same_list(a: Field, b: Field) -> Bool {
   a.name == b.name
     and is_permutation(format.read_list(a).groups, format.read_list(b).groups)
     and format.read_list(a).comments_below == format.read_list(b).comments_below
 }
 
-spec fn is_same_stanza(a: Stanza, b: Stanza) -> Bool {
-  a.comments == b.comments
-    and a.fields.size == b.fields.size
-    and every i, field in a.fields { is_same_field(field, b.fields[i]) }
-}
-
-spec fn has_same_meaning(a: [Stanza], b: [Stanza]) -> Bool {
-  a.size == b.size and every i, stanza in a { is_same_stanza(stanza, b[i]) }
+// Any field but a list that's tidied has to stay exactly as it is.
+spec fn has_same_meaning(after: [Stanza], before: [Stanza]) -> Bool {
+  after.size == before.size and every i, stanza in before {
+    after[i].comments == stanza.comments
+      and after[i].fields.size == stanza.fields.size
+      and every j, field in stanza.fields {
+        if format.is_tidied_list(before, i, field.name) {
+          is_same_list(after[i].fields[j], field)
+        } else {
+          after[i].fields[j] == field
+        }
+      }
+  }
 }
 
 // Tidying never changes meaning.
@@ -89,8 +92,7 @@ pub proof fn lists_are_sorted(input: [u8], style: Style) {
   claim if control.tidy(input, style) returns output {
     every i, stanza in format.read(output) {
       every field in stanza.fields {
-        if format.is_tidied_list(field.name)
-            and not format.is_quoted(format.read(input), i, field.name) {
+        if format.is_tidied_list(format.read(input), i, field.name) {
           format.list_kind(field.name) is some(kind)
             and layout.is_sorted(format.read_list(field).groups, kind)
         }
@@ -126,7 +128,7 @@ pub proof fn packaged_lists_are_not_folded(input: [u8], style: Style) {
   prove every i, stanza in layout.tidied_stanzas(stanzas, style) {
     every j, field in stanza.fields {
       field == stanzas[i].fields[j]
-        or field == layout.tidied_field(stanzas[i].fields[j], layout.folding_of(stanzas, style))
+        or field == layout.tidied_list(stanzas[i].fields[j], layout.folding_of(stanzas, style))
     }
   }
 }
@@ -153,7 +155,7 @@ pub spec fn gains_a_line(after: [Line], before: [Line]) -> Bool {
 // The new group may be anywhere, and the list's comments may differ in any way.
 pub spec fn gains_a_group(after: Field, before: Field) -> Bool {
   after.name == before.name
-    and format.is_tidied_list(before.name)
+    and format.list_kind(before.name) is not none
     and has_one_more(
       format.read_list(after).groups.map(group => group.tokens),
       format.read_list(before).groups.map(group => group.tokens),
@@ -171,12 +173,11 @@ pub spec fn differ_only_at(after: [Stanza], before: [Stanza], i: Int, j: Int) ->
     and every k in 0..before[i].fields.size { k == j or after[i].fields[k] == before[i].fields[k] }
 }
 
-// Says whether a list in the first stanza is quoted in one of the files, and not in the other.
-pub spec fn quotes_differ(after: [Stanza], before: [Stanza]) -> Bool {
-  any i, stanza in before {
-    any field in stanza.fields {
-      format.is_tidied_list(field.name)
-        and format.is_quoted(after, i, field.name) != format.is_quoted(before, i, field.name)
+// This is false if a list is quoted in one of the files, and not in the other.
+pub spec fn same_lists_are_tidied(after: [Stanza], before: [Stanza]) -> Bool {
+  every i, stanza in before {
+    every field in stanza.fields {
+      format.is_tidied_list(after, i, field.name) == format.is_tidied_list(before, i, field.name)
     }
   }
 }
@@ -188,8 +189,8 @@ pub proof fn added_group_adds_one_line(before: [u8], after: [u8], i: Int, j: Int
   spec has = format.read(after)
 
   require differ_only_at(has, had, i, j), gains_a_group(has[i].fields[j], had[i].fields[j])
-  require not layout.is_binary_control(had), not format.is_quoted(had, i, had[i].fields[j].name)
-  require not quotes_differ(has, had)
+  require not layout.is_binary_control(had), format.is_tidied_list(had, i, had[i].fields[j].name)
+  require same_lists_are_tidied(has, had)
 
   claim if control.tidy(before, :tall) returns old_copy
       and control.tidy(after, :tall) returns new_copy {

@@ -37,6 +37,10 @@ pub spec fn Stanza.meaning(self) -> format.Stanza {
   }
 }
 
+pub spec fn meanings(stanzas: [Stanza]) -> [format.Stanza] {
+  stanzas.map(stanza => stanza.meaning())
+}
+
 pub fn Extra.text(self) -> Str {
   match self {
     :comment(text) | :continuation(text) => text
@@ -62,10 +66,7 @@ fn Stanza.is_empty(self) -> Bool { @comments.is_empty() and @fields.is_empty() }
 pub fn group(all_lines: [Line]) -> List<Stanza> {
   spec source_lines = all_lines.map(line => line.meaning())
   spec is_readable = every line in all_lines { line is not :unreadable(_) }
-  claim if is_readable {
-    result.map(each => each.meaning()) == format.read_stanzas(source_lines)
-  }
-
+  claim if is_readable { meanings(result) == format.read_stanzas(source_lines) }
   claim every each in result { each.is_in_line_order() }
 
   var stanzas = List<Stanza>(), stanza = Stanza {}, is_in_field = false
@@ -74,7 +75,7 @@ pub fn group(all_lines: [Line]) -> List<Stanza> {
 
     invariant if is_readable {
       is_in_field == (stanza.fields.size > 0)
-        and stanzas.map(each => each.meaning()) == so_far.finished
+        and meanings(stanzas) == so_far.finished
         and stanza.meaning() == so_far.current
     }
 

@@ -3,7 +3,7 @@ import ../fields { ListKind }
 import ../format { DependencyList, Field, Group, Line, Stanza, read_list }
 import ../layout { comment_lines, field_lines, file_lines, stanza_lines }
 import ../promises {
-  differ_only_at, gains_a_group, gains_a_line, has_one_more, quotes_differ, uncommented,
+  differ_only_at, gains_a_group, gains_a_line, has_one_more, same_lists_are_tidied, uncommented,
 }
 import ./sorting { in_order, inserted, place }
 
@@ -120,8 +120,8 @@ proof fn joining_keeps_one_more(above: [Line], more: [Line], fewer: [Line], belo
 proof fn field_gains_a_line(after: Field, before: Field) {
   require gains_a_group(after, before)
   claim gains_a_line(
-    field_lines(layout.tidied_field(after, :tall)),
-    field_lines(layout.tidied_field(before, :tall)),
+    field_lines(layout.tidied_list(after, :tall)),
+    field_lines(layout.tidied_list(before, :tall)),
   )
 
   more = read_list(after)
@@ -205,8 +205,8 @@ proof fn kind_of_file_stays(after: [Stanza], before: [Stanza], i: Int, j: Int) {
 pub proof fn copy_gains_a_line(after: [Stanza], before: [Stanza], i: Int, j: Int) {
   require differ_only_at(after, before, i, j), not layout.is_binary_control(before)
   require gains_a_group(after[i].fields[j], before[i].fields[j])
-  require not format.is_quoted(before, i, before[i].fields[j].name),
-    not quotes_differ(after, before)
+  require format.is_tidied_list(before, i, before[i].fields[j].name)
+  require same_lists_are_tidied(after, before)
   claim gains_a_line(
     file_lines(layout.tidied_stanzas(after, :tall)),
     file_lines(layout.tidied_stanzas(before, :tall)),

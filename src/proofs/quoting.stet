@@ -1,10 +1,8 @@
 // Tidying a list neither adds a quote to it nor drops one, since a quote lies within one token.
-import ../dependencies { Folding }
 import ../format {
-  Field, Group, Line, ListSoFar, Stanza, has_quote, could_name_a_list, read_list, read_tokens,
+  Field, Group, Line, ListSoFar, has_quote, could_name_a_list, read_list, read_tokens,
   starts_with_quote,
 }
-import ../layout { tidied_stanza }
 
 spec fn tokens_quote(tokens: [[u8]], name: [u8]) -> Bool {
   any token in tokens { has_quote(token, name) }
@@ -75,17 +73,4 @@ pub proof fn same_groups_same_quotes(a: Field, b: Field, name: [u8]) {
 
   quote_is_in_a_group(a, name)
   quote_is_in_a_group(b, name)  // So both fields quote just what their groups do.
-}
-
-// Any names will do for the quoted ones, if they're right about the stanza's lists.
-pub proof fn only_lists_count(stanzas: [Stanza], i: Int, folding: Folding, names: [[u8]]) {
-  require 0 <= i < stanzas.size
-  require every field in stanzas[i].fields {
-    if could_name_a_list(field.name) {
-      names.has(format.lower_case(field.name)) == format.is_quoted(stanzas, i, field.name)
-    }
-  }
-
-  claim tidied_stanza(stanzas[i], folding, names)
-    == tidied_stanza(stanzas[i], folding, layout.quoted_names(stanzas, i))
 }

@@ -2,7 +2,7 @@
 import ../control { Style }
 import ../dependencies { Folding }
 import ../format { Field, Stanza, read_list }
-import ../layout { tidied_field, tidied_stanzas }
+import ../layout { tidied_list, tidied_stanzas }
 import ./reading_lines
 import ./reading_lists
 import ./reading_stanzas { is_writable_field, is_writable_stanza }
@@ -11,7 +11,6 @@ import ./sorting
 // Says whether `tidied` could be written, and has the same list as `field` but in order.
 pub spec fn reads_back(tidied: Field, field: Field) -> Bool {
   if tidied.name != field.name or not is_writable_field(tidied) { return false }
-  if not format.is_tidied_list(field.name) { return true }
   kind = format.list_kind(field.name) else return true
 
   is_permutation(read_list(tidied).groups, read_list(field).groups)
@@ -21,7 +20,7 @@ pub spec fn reads_back(tidied: Field, field: Field) -> Bool {
 
 proof fn field_reads_back(field: Field, folding: Folding) {
   require is_writable_field(field)
-  claim reads_back(tidied_field(field, folding), field)
+  claim reads_back(tidied_list(field, folding), field)
 
   reading_lists.list_is_writable(field)
   if format.list_kind(field.name) is some(kind) {
@@ -40,10 +39,10 @@ pub proof fn copy_reads_back(input: [u8], style: Style) {
   claim format.read(layout.tidied(input, style)) == tidied
   claim every i, stanza in stanzas {
     every j, field in stanza.fields {
-      if format.is_quoted(stanzas, i, field.name) {
-        tidied[i].fields[j] == field
-      } else {
+      if format.is_tidied_list(stanzas, i, field.name) {
         reads_back(tidied[i].fields[j], field)
+      } else {
+        tidied[i].fields[j] == field
       }
     }
   }
@@ -52,10 +51,10 @@ pub proof fn copy_reads_back(input: [u8], style: Style) {
   reading_stanzas.stanzas_are_writable(format.read_lines(input))
   prove every i, stanza in stanzas {
     every j, field in stanza.fields {
-      if format.is_quoted(stanzas, i, field.name) {
-        tidied[i].fields[j] == field
-      } else {
+      if format.is_tidied_list(stanzas, i, field.name) {
         reads_back(tidied[i].fields[j], field)
+      } else {
+        tidied[i].fields[j] == field
       }
     }
   } by {

@@ -3,7 +3,7 @@ import ../control { Style }
 import ../dependencies { Folding }
 import ../fields { ListKind }
 import ../format { Field, Group, Stanza, read_list }
-import ../layout { folding_of, tidied_field, tidied_stanza, tidied_stanzas }
+import ../layout { folding_of, tidied_list, tidied_stanza, tidied_stanzas }
 import ./quoting
 import ./reading_files { reads_back }
 
@@ -15,13 +15,13 @@ proof fn sorted_groups_stay(groups: [Group], count: Int, kind: ListKind) {
 }
 
 proof fn field_stays(field: Field, folding: Folding) {
-  spec once = tidied_field(field, folding)
+  spec once = tidied_list(field, folding)
 
   require reads_back(once, field)
 
-  claim tidied_field(once, folding) == once
+  claim tidied_list(once, folding) == once
 
-  if format.is_tidied_list(field.name) and format.list_kind(field.name) is some(kind) {
+  if format.list_kind(field.name) is some(kind) {
     list = read_list(once)
     sorted_groups_stay(list.groups, list.groups.size, kind)
     prove layout.sorted(list, kind) == list
@@ -32,7 +32,7 @@ proof fn kind_of_file_stays(stanzas: [Stanza], style: Style) {
   claim folding_of(tidied_stanzas(stanzas, style), style) == folding_of(stanzas, style)
 
   once = tidied_stanzas(stanzas, style)
-  if stanzas.find_where(stanza => stanza.fields.size > 0) is some(i) {
+  if format.find_first_stanza(stanzas) is some(i) {
     prove every j, field in stanzas[i].fields { once[i].fields[j].name == field.name }
   }
 }
@@ -68,11 +68,9 @@ pub proof fn copy_stays(input: [u8], style: Style) {
   prove every i, stanza in stanzas {
     every j, field in stanza.fields { twice[i].fields[j] == once[i].fields[j] }
   } by {
-    if format.is_tidied_list(field.name) {
-      quotes_stay(input, style, i, field.name)
-      if not format.is_quoted(stanzas, i, field.name) {
-        field_stays(field, folding_of(stanzas, style))
-      }
+    if format.could_name_a_list(field.name) { quotes_stay(input, style, i, field.name) }
+    if format.is_tidied_list(stanzas, i, field.name) {
+      field_stays(field, folding_of(stanzas, style))
     }
   }
 

@@ -104,9 +104,9 @@ proof fn folded_lines_are_extras(
   }
 }
 
-proof fn tidied_field_is_allowed(field: Field, folding: Folding) {
+proof fn tidied_list_is_allowed(field: Field, folding: Folding) {
   require grammar.is_valid_field(field), is_allowed(field)
-  claim is_allowed(layout.tidied_field(field, folding))
+  claim is_allowed(layout.tidied_list(field, folding))
 
   if format.list_kind(field.name) is some(kind) {
     groups = layout.sorted(format.read_list(field), kind).groups
@@ -114,17 +114,22 @@ proof fn tidied_field_is_allowed(field: Field, folding: Folding) {
   }
 }
 
-proof fn tidied_stanza_is_valid(tidied: Stanza, stanza: Stanza, folding: Folding, quoted: [[u8]]) {
-  require tidied == layout.tidied_stanza(stanza, folding, quoted)
+proof fn tidied_stanza_is_valid(stanzas: [Stanza], i: Int, folding: Folding) {
+  require 0 <= i < stanzas.size
+
+  spec stanza = stanzas[i]
+  spec tidied = layout.tidied_stanza(stanzas, i, folding)
+
   require every j, field in stanza.fields {
     tidied.fields[j] == field or reading_files.reads_back(tidied.fields[j], field)
   }
 
   require grammar.is_valid_stanza(stanza), has_allowed_fields(stanza)
+
   claim grammar.is_valid_stanza(tidied) and has_allowed_fields(tidied)
 
   prove every j, field in stanza.fields { is_allowed(tidied.fields[j]) } by {
-    tidied_field_is_allowed(field, folding)
+    tidied_list_is_allowed(field, folding)
   }
 }
 
@@ -139,12 +144,7 @@ pub proof fn copy_is_valid(input: [u8], style: Style) {
   prove every i, stanza in tidied {
     grammar.is_valid_stanza(stanza) and has_allowed_fields(stanza)
   } by {
-    tidied_stanza_is_valid(
-      stanza,
-      stanzas[i],
-      layout.folding_of(stanzas, style),
-      layout.quoted_names(stanzas, i),
-    )
+    tidied_stanza_is_valid(stanzas, i, layout.folding_of(stanzas, style))
   }
 
   written_file_is_allowed(tidied)
