@@ -3,6 +3,15 @@ fn problems_in(input: [u8]) -> List<Problem> {
   []
 }
 
+// Also checks that the result is left alone by a second run.
+fn tidied(input: Str, style: Style = :compact) -> Text {
+  once = tidy(input, style)
+  expect tidy(once, style) == once
+  once
+}
+
+// ## Stanzas, fields and comments
+
 test "stanzas are set apart by one empty line" {
   expect tidy("\n\nA: 1\nB: 2\n\n \t\n\nA: 3\n \nA: 4\n\n") == "A: 1\nB: 2\n\nA: 3\n\nA: 4\n"
 }
@@ -15,6 +24,46 @@ test "a byte order mark is dropped, and CR LF becomes LF" {
   expect tidy("\u{feff}A: 1\r\n\r\nDescription: 2\r\n 3\r\n") == "A: 1\n\nDescription: 2\n 3\n"
 }
 
+test "comments outside a list stay where they are" {
+  text = "# alone\n\n# above\nA: 1\n#between \nDescription: x\n a\n# inside\n b\n# below\n\n# end\n"
+  expect tidy(text) == text
+}
+
+test "a description keeps its lines, indentation and trailing spaces" {
+  text = "Description: é, b|a\n one  two \n .\n   * item\n\ttab\n # no comment\n Depends: z, a\n"
+  expect tidy(text) == text
+}
+
+test "folded, multiline and user-defined fields keep their continuation lines" {
+  name = each(
+    "Uploaders",
+    "Binary",
+    "Dgit",
+    "Tag",
+    "Description",
+    "Changes",
+    "Files",
+    "Checksums-Md5",
+    "Checksums-Sha1",
+    "Checksums-Sha256",
+    "Package-List",
+    "Conffiles",
+    "Environment",
+    "Installed-Build-Depends",
+    "Build-Tainted-By",
+    "Binary-Only-Changes",
+    "X-Note",
+    "XB-Note",
+  )
+  text = "{name}: z,\n   b,  a \n\tc\n"
+  expect tidy(text) == text
+}
+
+test "a form feed beside other text is kept" {
+  text = "Description: \u{c}\n \u{c}a\n#\u{c}\n"
+  expect tidied(text) == text
+}
+
 test "one run tidies a file's line ends, blank lines, spacing and lists together" {
   input = "\u{feff}\r\nSource:\tss \r\n \t\r\n\r\nPackage: pp\r\nDepends: ,zz|aa,,bb,bb,\r\n"
     + "Description:d\r\n two  spaces \r\n .\r\n\t* b, a\r\n\r\n"
@@ -23,14 +72,10 @@ test "one run tidies a file's line ends, blank lines, spacing and lists together
       + "Description: d\n two  spaces \n .\n\t* b, a\n"
 }
 
-test "a description keeps its lines, indentation and trailing spaces" {
-  text = "Description: é, b|a\n one  two \n .\n   * item\n\ttab\n # no comment\n Depends: z, a\n"
-  expect tidy(text) == text
-}
+// ## Lines that are reported
 
-test "comments stay where they are" {
-  text = "# alone\n\n# above\nA: 1\n#between \nDescription: x\n a\n# inside\n b\n# below\n\n# end\n"
-  expect tidy(text) == text
+test "a file needs a field" {
+  expect problems_in(each("", "\n \n", "# a\n")) == [Problem { line: 1, reason: :no_fields }]
 }
 
 test "a field may appear once in a stanza, however it's capitalized" {
@@ -40,10 +85,6 @@ test "a field may appear once in a stanza, however it's capitalized" {
   ]
   expect problems_in("Package: pp\nDepends: aa\nDEPENDS: bb\n")
     == [Problem { line: 3, reason: :duplicate_field("DEPENDS", 2) }]
-}
-
-test "a file needs a field" {
-  expect problems_in(each("", "\n \n", "# a\n")) == [Problem { line: 1, reason: :no_fields }]
 }
 
 const one_line_names = """
@@ -76,31 +117,6 @@ test "a huge name isn't repeated in full for each continuation line" {
     == [Problem { line: 2, reason: :must_be_one_line("A".repeat(80)) }]
 }
 
-test "folded, multiline and user-defined fields keep their continuation lines" {
-  name = each(
-    "Uploaders",
-    "Binary",
-    "Dgit",
-    "Tag",
-    "Description",
-    "Changes",
-    "Files",
-    "Checksums-Md5",
-    "Checksums-Sha1",
-    "Checksums-Sha256",
-    "Package-List",
-    "Conffiles",
-    "Environment",
-    "Installed-Build-Depends",
-    "Build-Tainted-By",
-    "Binary-Only-Changes",
-    "X-Note",
-    "XB-Note",
-  )
-  text = "{name}: z,\n   b,  a \n\tc\n"
-  expect tidy(text) == text
-}
-
 test "a continuation line needs a field above it" {
   above = each("# a\n# b\n", "Description: a\n\n", "Description: a\n \n", "\n# b\n")
   expect problems_in("{above} c\n") == [Problem { line: 3, reason: :nothing_to_continue }]
@@ -114,6 +130,50 @@ test "a mistake doesn't hide a forbidden continuation line" {
     Problem { line: 4, reason: :missing_colon },
   ]
 }
+
+test "a variable or a URL that has lost its indentation is reported" {
+  expect problems_in("Source: ss\n\nPackage: pp\nDepends: zz,\n$\{misc:Depends},\nDescription: d\n")
+      .map(problem => problem.line)
+    == [5]
+  expect problems_in("Package: pp\nDescription: d\n See\nhttps://example.org/x\n")
+      .map(problem => problem.line)
+    == [4]
+}
+
+// dpkg takes such a line for the stanza's end, and refuses the next.
+test "a line of only white space is reported if it has a form feed or a vertical tab" {
+  input = "Package: a\nDescription: x\n y\n {each("\u{c}", "\u{b}")}\n z\n"
+  expect problems_in(input).map(problem => problem.line) == [4]
+}
+
+test "a false blank is reported wherever it is, whether or not it's indented" {
+  above = each("", "Package: a", "Description: a", "X-Note: a", "# c")
+  line = each("\u{c}", "\u{b} ", " \u{c}", "\t\u{b}\u{c} \r")
+  expect problems_in("A: b\n{above}\n{line}\nB: c\n")
+    == [Problem { line: 3, reason: :only_white_space }]
+}
+
+test "an indented false blank doesn't hide a forbidden continuation line below it" {
+  expect problems_in("Package: pp\n \u{c}\n more\n") == [
+    Problem { line: 2, reason: :only_white_space },
+    Problem { line: 3, reason: :must_be_one_line("Package") },
+  ]
+}
+
+test "a list is still checked at an indented false blank, and below it" {
+  expect problems_in("Depends: a,\n \u{c}\n , b c\n") == [
+    Problem { line: 2, reason: :only_white_space },
+    Problem { line: 2, reason: :unexpected("a package name", "\u{c}") },
+    Problem { line: 3, reason: :unexpected("',' or '|'", "c") },
+  ]
+}
+
+test "the lines below an unindented false blank belong to no field, and aren't reported" {
+  expect problems_in("{each("Package", "Depends")}: a\n\u{c}\n b\n")
+    == [Problem { line: 2, reason: :only_white_space }]
+}
+
+// ## What a list may hold
 
 test "each broken dependency is reported on its own line" {
   expect problems_in("Package: p\nDepends: a |,\n# c\n ok, b\n c, d (>= x)\nSuggests: |\n") == [
@@ -130,7 +190,7 @@ test "two lists of profiles that touch are reported, and not pulled apart" {
   expect problems.map(problem => problem.line) == [2]
 }
 
-test "some lists may have alternatives" {
+test "a list of dependencies, recommendations or suggestions may have alternatives" {
   name = each(
     "Depends",
     "Pre-Depends",
@@ -143,7 +203,7 @@ test "some lists may have alternatives" {
   expect tidy("{name}: c, a (>= 1)\n | b\n") == "{name}: a (>= 1) | b, c\n"
 }
 
-test "the other lists may not" {
+test "a list such as Conflicts or Provides may not have alternatives" {
   name = each(
     "Enhances",
     "Breaks",
@@ -184,12 +244,7 @@ test "a list of conflicts or the like can have a range of versions" {
   expect tidy("{name}: b (<< 2),\n a\n") == "{name}: a, b (<< 2)\n"
 }
 
-// Also checks that the result is left alone by a second run.
-fn tidied(input: Str, style: Style = :compact) -> Text {
-  once = tidy(input, style)
-  expect tidy(once, style) == once
-  once
-}
+// ## Sorting and spacing
 
 test "groups are sorted, and the alternatives within them aren't" {
   expect tidied("Depends: z|a ,m(>=1),\n b |\n\ty  | c") == "Depends: b | y | c, m (>= 1), z | a\n"
@@ -204,87 +259,6 @@ test "spare commas are dropped" {
   expect tidied("Depends:\n , b,,\n , a,\nSuggests: ,\n") == "Depends: a, b\nSuggests:\n"
 }
 
-test "a list in a debian/control is folded when it's wider than 79 columns" {
-  long = "z".repeat(63)
-  expect "Depends: b | a, {long}".size == 79
-  expect tidied("# c\n\nSource: s\n\nDepends: {long},\n b|a")
-    == "# c\n\nSource: s\n\nDepends: b | a, {long}\n"
-  expect tidied("# c\n\nSource: s\n\nDepends: {long}z, b|a")
-    == "# c\n\nSource: s\n\nDepends:\n b | a,\n {long}z\n"
-}
-
-test "a list's name counts towards its width, and its old line breaks don't" {
-  (b, c) = ("b".repeat(32), "c".repeat(32))
-  expect tidied("Source: ss\n\nPackage: pp\nDepends: {c},\n {b},aa\nSuggests: {c},{b},aa\n")
-    == "Source: ss\n\nPackage: pp\nDepends: aa, {b}, {c}\nSuggests:\n aa,\n {b},\n {c}\n"
-}
-
-test "in any other file, a wide list goes on one line" {
-  long = "z".repeat(80)
-  above = each("Package: p\n", "Package: p\nSource: s\n", "Format: 1.0\nSource: s\n", "")
-  expect tidied("{above}Depends: {long}, a\n# c\n") == "{above}Depends: a, {long}\n# c\n"
-  expect tidied("{above}Depends: {long},\n a") == "{above}Depends: a, {long}\n"
-}
-
-// dpkg-deb refuses a list that starts on the line below its name.
-test "a binary package's list starts beside its name, however wide it is" {
-  long = "z".repeat(80)
-  expect tidied("Package: p\nDepends: {long},\n a\n") == "Package: p\nDepends: a, {long}\n"
-}
-
-test "a list that dpkg copies into a built file is left as it's written" {
-  name = each("XB-Depends", "xs-build-depends", "XBC-Breaks")
-  list = each("{"z".repeat(80)},a", "z,\n# why\n a")
-  text = "Source: s\n\nPackage: p\n{name}: {list}\n"
-  expect tidied(text) == text
-}
-
-test "a list that's left as it's written is still checked" {
-  expect problems_in("XB-Breaks: a,\n b | c\n")
-    == [Problem { line: 2, reason: :alternatives_not_allowed }]
-}
-
-test "a comment moves with the dependency below it" {
-  expect tidied(each("Depends: z,\n# why\n y,\n x\n", "Depends: z\n# why\n , y\n , x\n"))
-    == "Depends:\n x,\n# why\n y,\n z\n"
-}
-
-test "a comment among alternatives goes above them all" {
-  expect tidied("Depends: z |\n# why\n y, a\n") == "Depends:\n a,\n# why\n z | y\n"
-}
-
-test "a comment that no dependency follows stays below the list" {
-  expect tidied("Depends: b, a\n# c\n ,\n# d\nX: y\n") == "Depends: a, b\n# c\n# d\nX: y\n"
-}
-
-test "a tall list has a line and a comma for each group, however short it is" {
-  above = each("Source: s\n\nPackage: p\n", "# c\n\nSource: s\n", "Format: 1.0\nSource: s\n", "")
-  expect tidied("{above}Depends: libc6(>=2.36),foo|bar\nSuggests: a\n", :tall)
-    == "{above}Depends:\n foo | bar,\n libc6 (>= 2.36),\nSuggests:\n a,\n"
-}
-
-test "an empty list is just its name, even if it's tall" {
-  expect tidied("Source: s\nBuild-Depends:{each("", " ,", "\n ,,")}\n# c\n", :tall)
-    == "Source: s\nBuild-Depends:\n# c\n"
-}
-
-test "a tall list's comments go where any list's do" {
-  expect tidied("Source: s\nBuild-Depends: z,\n# why\n y |\n# or\n x\n# below\n", :tall)
-    == "Source: s\nBuild-Depends:\n# why\n# or\n y | x,\n z,\n# below\n"
-}
-
-// dpkg-deb refuses both the empty first line and the last comma.
-test "a binary package's lists are never tall" {
-  above = each("Package: p\n", "Source: s\nPACKAGE: p\n", "# c\n\nPackage: p\n")
-  expect tidied("{above}Depends:\n z,\n a,\n", :tall) == "{above}Depends: a, z\n"
-  expect tidied("Depends: z, a\nPackage: p\n", :tall) == "Depends: a, z\nPackage: p\n"
-}
-
-test "nor is a list that dpkg copies into a built file" {
-  expect tidied("Source: s\n\nPackage: p\nXB-Depends: z,a\nBreaks: b\n", :tall)
-    == "Source: s\n\nPackage: p\nXB-Depends: z,a\nBreaks:\n b,\n"
-}
-
 // dpkg merges the entries for one package from left to right, so their order decides what's built.
 test "in a list with no alternatives, the entries for one package keep their order" {
   list = each(
@@ -297,7 +271,7 @@ test "in a list with no alternatives, the entries for one package keep their ord
   expect tidied(list) == list
 }
 
-test "such a list is sorted by name alone, and any other by all of its bytes" {
+test "a list with no alternatives is sorted by name alone, and any other by all of its bytes" {
   input = """
     Source: ss
     Homepage:https://example.org/x
@@ -357,6 +331,88 @@ test "a colon inside a variable is part of the name, and one after it isn't" {
     == `Breaks: l${x:A}:any, l${x:A}, l${x:A}-b, l${x:Z}, ${x:A}, ${x:Z}:any, ${x:Z}` + "\n"
 }
 
+// ## Comments in a list
+
+test "a comment moves with the dependency below it" {
+  expect tidied(each("Depends: z,\n# why\n y,\n x\n", "Depends: z\n# why\n , y\n , x\n"))
+    == "Depends:\n x,\n# why\n y,\n z\n"
+}
+
+test "a comment among alternatives goes above them all" {
+  expect tidied("Depends: z |\n# why\n y, a\n") == "Depends:\n a,\n# why\n z | y\n"
+}
+
+test "a comment that no dependency follows stays below the list" {
+  expect tidied("Depends: b, a\n# c\n ,\n# d\nX: y\n") == "Depends: a, b\n# c\n# d\nX: y\n"
+}
+
+test "a tall list's comments go where any list's do" {
+  expect tidied("Source: s\nBuild-Depends: z,\n# why\n y |\n# or\n x\n# below\n", :tall)
+    == "Source: s\nBuild-Depends:\n# why\n# or\n y | x,\n z,\n# below\n"
+}
+
+// ## Folding
+
+test "a list in a debian/control is folded when it's wider than 79 columns" {
+  long = "z".repeat(63)
+  expect "Depends: b | a, {long}".size == 79
+  expect tidied("# c\n\nSource: s\n\nDepends: {long},\n b|a")
+    == "# c\n\nSource: s\n\nDepends: b | a, {long}\n"
+  expect tidied("# c\n\nSource: s\n\nDepends: {long}z, b|a")
+    == "# c\n\nSource: s\n\nDepends:\n b | a,\n {long}z\n"
+}
+
+test "a list's name counts towards its width, and its old line breaks don't" {
+  (b, c) = ("b".repeat(32), "c".repeat(32))
+  expect tidied("Source: ss\n\nPackage: pp\nDepends: {c},\n {b},aa\nSuggests: {c},{b},aa\n")
+    == "Source: ss\n\nPackage: pp\nDepends: aa, {b}, {c}\nSuggests:\n aa,\n {b},\n {c}\n"
+}
+
+// dpkg-deb refuses a list that starts on the line below its name.
+test "outside a debian/control, a wide list goes on one line" {
+  long = "z".repeat(80)
+  above = each("Package: p\n", "Package: p\nSource: s\n", "Format: 1.0\nSource: s\n", "")
+  expect tidied("{above}Depends: {long}, a\n# c\n") == "{above}Depends: a, {long}\n# c\n"
+  expect tidied("{above}Depends: {long},\n a") == "{above}Depends: a, {long}\n"
+}
+
+test "a tall list has a line and a comma for each group, however short it is" {
+  above = each("Source: s\n\nPackage: p\n", "# c\n\nSource: s\n", "Format: 1.0\nSource: s\n", "")
+  expect tidied("{above}Depends: libc6(>=2.36),foo|bar\nSuggests: a\n", :tall)
+    == "{above}Depends:\n foo | bar,\n libc6 (>= 2.36),\nSuggests:\n a,\n"
+}
+
+test "an empty list is just its name, even if it's tall" {
+  expect tidied("Source: s\nBuild-Depends:{each("", " ,", "\n ,,")}\n# c\n", :tall)
+    == "Source: s\nBuild-Depends:\n# c\n"
+}
+
+// dpkg-deb refuses both the empty first line and the last comma.
+test "a binary package's lists are never tall" {
+  above = each("Package: p\n", "Source: s\nPACKAGE: p\n", "# c\n\nPackage: p\n")
+  expect tidied("{above}Depends:\n z,\n a,\n", :tall) == "{above}Depends: a, z\n"
+  expect tidied("Depends: z, a\nPackage: p\n", :tall) == "Depends: a, z\nPackage: p\n"
+}
+
+// ## Lists that dpkg copies, which are only checked
+
+test "a list such as XB-Depends is left as it's written" {
+  name = each("XB-Depends", "xs-build-depends", "XBC-Breaks")
+  list = each("{"z".repeat(80)},a", "z,\n# why\n a")
+  text = "Source: s\n\nPackage: p\n{name}: {list}\n"
+  expect tidied(text) == text
+}
+
+test "a list such as XB-Depends is never made tall" {
+  expect tidied("Source: s\n\nPackage: p\nXB-Depends: z,a\nBreaks: b\n", :tall)
+    == "Source: s\n\nPackage: p\nXB-Depends: z,a\nBreaks:\n b,\n"
+}
+
+test "a list such as XB-Breaks is still checked" {
+  expect problems_in("XB-Breaks: a,\n b | c\n")
+    == [Problem { line: 2, reason: :alternatives_not_allowed }]
+}
+
 test "a list that another field quotes is left as it's written" {
   input = """
     Source: ss
@@ -384,6 +440,11 @@ test "a list that another field quotes is left as it's written" {
     """
 }
 
+test "a quoted list is still checked" {
+  input = "Source: ss\nBuild-Depends: aa bb\n\nPackage: pp\nDepends: $\{S:Build-Depends}, cc\n"
+  expect problems_in(input) == [Problem { line: 2, reason: :unexpected("',' or '|'", "bb") }]
+}
+
 test "a description can quote a wide list, and a comment can't" {
   wide =
     "zlib1g-dev,libxml2-dev, libssl-dev (>= 3.0), libcurl4-openssl-dev, debhelper-compat (= 13)"
@@ -396,11 +457,6 @@ test "a description can quote a wide list, and a comment can't" {
     """
   expect tidied("Source: ss\nbuild-depends: {wide}\nBuild-Conflicts: zz,yy\n\n{package}")
     == "Source: ss\nbuild-depends: {wide}\nBuild-Conflicts: yy, zz\n\n{package}"
-}
-
-test "a quoted list is still checked" {
-  input = "Source: ss\nBuild-Depends: aa bb\n\nPackage: pp\nDepends: $\{S:Build-Depends}, cc\n"
-  expect problems_in(input) == [Problem { line: 2, reason: :unexpected("',' or '|'", "bb") }]
 }
 
 test "a list is quoted by any line of any value, in any capitals and in either style" {
@@ -416,7 +472,7 @@ test "a list can quote itself, or be quoted by a list that's tidied" {
     == "Depends: a, z | $\{S:Breaks}\nBreaks: z,a\n"
 }
 
-test "nothing else is a quote" {
+test "a variable that only resembles a quote doesn't stop a list from being tidied" {
   other =
     each(`${s:Breaks}`, `${F:Breaks}`, `{S:Breaks}`, `${S:Breaks`, `${S: Breaks}`, `${S:Breaks2}`)
   expect tidied("Breaks: z,a\nX-Note: {other}\n") == "Breaks: a, z\nX-Note: {other}\n"
@@ -433,51 +489,4 @@ test "a list that's named by a small s, or isn't in the first stanza, is still m
   expect tidied(input + description, :tall)
     == "Source: ss\nBuild-Depends:\n aa,\n zz,\n\n"
       + "Package: pp\nBreaks:\n aa,\n zz,\nXB-Depends: zz,aa\n{description}"
-}
-
-test "a variable or a URL that has lost its indentation is reported" {
-  expect problems_in("Source: ss\n\nPackage: pp\nDepends: zz,\n$\{misc:Depends},\nDescription: d\n")
-      .map(problem => problem.line)
-    == [5]
-  expect problems_in("Package: pp\nDescription: d\n See\nhttps://example.org/x\n")
-      .map(problem => problem.line)
-    == [4]
-}
-
-// dpkg takes such a line for the stanza's end, and refuses the next.
-test "a line of only white space is reported if it has a form feed or a vertical tab" {
-  input = "Package: a\nDescription: x\n y\n {each("\u{c}", "\u{b}")}\n z\n"
-  expect problems_in(input).map(problem => problem.line) == [4]
-}
-
-test "such a line is reported wherever it is, whether or not it's indented" {
-  above = each("", "Package: a", "Description: a", "X-Note: a", "# c")
-  line = each("\u{c}", "\u{b} ", " \u{c}", "\t\u{b}\u{c} \r")
-  expect problems_in("A: b\n{above}\n{line}\nB: c\n")
-    == [Problem { line: 3, reason: :only_white_space }]
-}
-
-test "it doesn't hide a forbidden continuation line below it" {
-  expect problems_in("Package: pp\n \u{c}\n more\n") == [
-    Problem { line: 2, reason: :only_white_space },
-    Problem { line: 3, reason: :must_be_one_line("Package") },
-  ]
-}
-
-test "the lines below an unindented false blank belong to no field, and aren't reported" {
-  expect problems_in("{each("Package", "Depends")}: a\n\u{c}\n b\n")
-    == [Problem { line: 2, reason: :only_white_space }]
-}
-
-test "a list is still checked at an indented false blank, and below it" {
-  expect problems_in("Depends: a,\n \u{c}\n , b c\n") == [
-    Problem { line: 2, reason: :only_white_space },
-    Problem { line: 2, reason: :unexpected("a package name", "\u{c}") },
-    Problem { line: 3, reason: :unexpected("',' or '|'", "c") },
-  ]
-}
-
-test "a form feed beside other text is kept" {
-  text = "Description: \u{c}\n \u{c}a\n#\u{c}\n"
-  expect tidied(text) == text
 }
