@@ -1,130 +1,16 @@
-// These tests run the real main on a simulated machine.
+// Examples of whole commands, which run the real main on a simulated machine.
 import file_details
 import sim
 import server/scenarios { CommandResult, main_host, read_file, run_command }
+import ./machine { mistake_in, tidy, untidy, with_files, wrong }
 
-fn with_tool(scene: fn()) {
-  scenarios.run(
-    main,
-    autostart: false,
-    files: [("good", "Package:foo"), ("bad", "Package foo\n\n-A: b\n")],
-    scene,
-  )
-}
+// ## Printing a copy
 
-test "reads a file or standard input" with scenarios {
-  with_tool(() => {
+test "with no option, it prints the copy of a file or of standard input" with scenarios {
+  with_files([("good", "Package:foo")], () => {
     expect run_command("good") == CommandResult { stdout: "Package: foo\n" }
     expect run_command("", input: "A: b\n") == CommandResult { stdout: "A: b\n" }
     expect run_command("-", input: "A: b\n") == CommandResult { stdout: "A: b\n" }
-  })
-}
-
-test "prints every mistake with its line number, and no copy" with scenarios {
-  stderr = """
-    bad:1: expected 'Name: value', or an indented continuation line
-    bad:3: '-A' isn't a field name, which is printable ASCII with no spaces and no leading '-'
-
-    """
-  with_tool(() => {
-    expect run_command("bad") == CommandResult { exit_code: 1, stderr }
-  })
-}
-
-test "each kind of mistake has its own words" with scenarios {
-  input = concat([
-    " a\n-----BEGIN PGP SIGNED MESSAGE-----\nA: \r",
-    [u8(0xff)],
-    "\na: 1\n b\n",
-    "Breaks: a | b\nProvides: a (>= 1)\nDepends: a [x !y], b c, d |\n\u{c}\n",
-  ])
-  stderr = """
-    <stdin>:1: this indented line has no field to continue (write an empty line in a description as ' .')
-    <stdin>:2: signed files aren't supported, since tidying would break the signature
-    <stdin>:3: the line isn't valid UTF-8
-    <stdin>:3: a carriage return may only come just before a line feed
-    <stdin>:4: a is already in this stanza, on line 3
-    <stdin>:5: a must fit on one line, so it can't be continued
-    <stdin>:6: this field can't have alternatives ('|')
-    <stdin>:7: this field can only give an exact version, with '='
-    <stdin>:8: either every architecture in the brackets has a '!', or none may
-    <stdin>:8: expected ',' or '|', but found 'c'
-    <stdin>:8: expected a package name, but the dependency ends here
-    <stdin>:9: this line looks empty, but has a form feed or a vertical tab
-
-    """
-  with_tool(() => {
-    expect run_command("", input) == CommandResult { exit_code: 1, stderr }
-    expect run_command("").stderr
-      == "<stdin>:1: there are no fields, and a control file needs at least one\n"
-  })
-}
-
-test "a long message isn't cut short" with scenarios {
-  name = "A".repeat(5000)
-  with_tool(() => {
-    expect run_command("", input: "{name}:\n{name}:\n").stderr
-      == "<stdin>:2: {name} is already in this stanza, on line 1\n"
-  })
-}
-
-test "a message can't send the file's escape codes to the terminal" with scenarios {
-  with_tool(() => {
-    run = run_command("", input: "\u{1b}[31m: b\n")
-    expect run.stderr.starts_with("<stdin>:1: ") and not run.stderr.contains("\u{1b}")
-  })
-}
-
-test "a missing file or a wrong command line exits with 2" with scenarios {
-  with_tool(() => {
-    expect run_command("x")
-      == CommandResult { exit_code: 2, stderr: "controlfmt: \"x\": no such file or folder\n" }
-    expect run_command("good bad").exit_code == 2
-    expect run_command("--help").stdout.contains("usage")
-  })
-}
-
-const untidy = "Package: a\nDepends: z|y,b\n"
-const tidy = "Package: a\nDepends: b, z | y\n"
-const wrong = "Package: a\n b\nDepends: z,b\n"
-
-fn with_files(files: [(Str, [u8])], scene: fn()) {
-  scenarios.run(main, autostart: false, files: files, scene)
-}
-
-fn mistake_in(name: Str) -> Text {
-  "{name}:2: Package must fit on one line, so it can't be continued\n"
-}
-
-test "--check names each untidy file once, in the order given" with scenarios {
-  with_files([("a", untidy), ("b", "A: b\r\n"), ("tidy", tidy)], () => {
-    expect run_command("--check ./b tidy a b ././a")
-      == CommandResult { exit_code: 3, stdout: "b\na\n" }
-    expect run_command("--check tidy") == CommandResult {}
-    expect read_file("a") == untidy
-  })
-}
-
-test "--check reads standard input once, and tells it from a file" with scenarios {
-  with_files([("-", untidy), ("<stdin>", wrong)], () => {
-    expect run_command("--check", input: "Package: a\nDepends: b, z")
-      == CommandResult { exit_code: 3, stdout: "<stdin>\n" }
-    expect run_command("--check - ./- -", input: untidy)
-      == CommandResult { exit_code: 3, stdout: "<stdin>\n-\n" }
-    expect run_command("--check - '<stdin>'", input: tidy)
-      == CommandResult { exit_code: 1, stderr: mistake_in("<stdin>") }
-  })
-}
-
-test "a failure outranks mistakes, which outrank an untidy file, and none stops the rest"
-    with scenarios {
-  with_files([("a", untidy), ("bad", wrong)], () => {
-    expect run_command(each("--check ./bad a", "--check a bad"))
-      == CommandResult { exit_code: 1, stdout: "a\n", stderr: mistake_in("bad") }
-
-    stderr = "controlfmt: \"x\": no such file or folder\n" + mistake_in("bad")
-    expect run_command("--check ./x bad a x")
-      == CommandResult { exit_code: 2, stdout: "a\n", stderr }
   })
 }
 
@@ -135,211 +21,6 @@ test "with no option there's one file at most, no folder, and its name is as giv
       == CommandResult { exit_code: 2, stderr: "controlfmt: \"a\": it's a folder\n" }
     expect run_command("bad bad").stderr
       == "controlfmt: too many arguments for [FILE]: expected at most 1 (see --help)\n"
-  })
-}
-
-const team: List<(Str, [u8])> = [
-  ("team/bb/debian/control", "Source: bb\nBuild-Depends: zlib1g-dev,cmake\n"),
-  ("team/aa/debian/control", "Source: aa\nBuild-Depends: zlib1g-dev,cmake\n"),
-  ("team/aa/t/debian/control", "not a field\n"),
-  ("team/cc/debian/control", "Source: cc\nBuild-Depends: cmake, zlib1g-dev\n"),
-  ("team/.old/debian/control", "Source: old\nBuild-Depends: zlib1g-dev,cmake\n"),
-  ("team/more/dd/debian/control", "Source: dd\r\n"),
-]
-
-test "--check searches a tree of packages" with scenarios {
-  stdout = "team/aa/debian/control\nteam/bb/debian/control\nteam/more/dd/debian/control\n"
-  with_files(team, () => {
-    expect run_command(each("--check ./team/", "--check .", "--check team/aa team team/bb"))
-      == CommandResult { exit_code: 3, stdout }
-  })
-}
-
-test "the current folder's control file is called debian/control" with scenarios {
-  with_files([("debian/control", wrong)], () => {
-    expect run_command(each("--check .", "--check ./ debian/control"))
-      == CommandResult { exit_code: 1, stderr: mistake_in("debian/control") }
-  })
-}
-
-test "a folder that yields no file is a failure" with scenarios {
-  stderr = "controlfmt: docs: no debian/control was found in this folder or below it\n"
-  with_files([("docs/readme", "hello\n"), ("good", tidy), ("bad", wrong)], () => {
-    expect run_command("--check docs good bad")
-      == CommandResult { exit_code: 2, stderr: stderr + mistake_in("bad") }
-  })
-}
-
-test "--diff prints each untidy file's changes, with three lines of context" with scenarios {
-  hello = """
-    Source: hello
-    Build-Depends: texinfo,debhelper-compat(=13)
-
-    Package: hello
-    Architecture: any
-    Description: greets
-     the world
-
-    """
-  stdout = concat([
-    "--- a/hello/debian/control\n+++ b/hello/debian/control\n@@ -1,5 +1,5 @@\n Source: hello\n",
-    "-Build-Depends: texinfo,debhelper-compat(=13)\n",
-    "+Build-Depends: debhelper-compat (= 13), texinfo\n \n Package: hello\n Architecture: any\n",
-  ]).utf8_lossy()
-  with_files([("hello/debian/control", hello), ("good", tidy), ("bad", wrong)], () => {
-    expect run_command("--diff hello") == CommandResult { exit_code: 3, stdout }
-    expect run_command("--diff good") == CommandResult {}
-    expect run_command("--diff bad good hello")
-      == CommandResult { exit_code: 1, stdout, stderr: mistake_in("bad") }
-    expect read_file("hello/debian/control") == hello
-  })
-}
-
-test "--diff reads standard input, and shows a missing line feed" with scenarios {
-  stdout = "--- a/<stdin>\n+++ b/<stdin>\n@@ -1 +1 @@\n-A: b\n\\ No newline at end of file\n+A: b\n"
-  with_files([], () => {
-    expect run_command(each("--diff", "--diff -"), input: "A: b")
-      == CommandResult { exit_code: 3, stdout }
-  })
-}
-
-test "--diff shows a missing line feed after a list that's otherwise tidy" with scenarios {
-  stdout = "--- a/<stdin>\n+++ b/<stdin>\n@@ -1,2 +1,2 @@\n Package: pp\n"
-    + "-Depends: aa\n\\ No newline at end of file\n+Depends: aa\n"
-  with_files([], () => {
-    expect run_command("--diff", input: "Package: pp\nDepends: aa")
-      == CommandResult { exit_code: 3, stdout }
-  })
-}
-
-test "two options together are a wrong command line" with scenarios {
-  stderr = "controlfmt: only one of --check, --diff and --write may be given (see --help)\n"
-  with_files([("a", untidy)], () => {
-    expect run_command(each("--check --diff a", "--write --check a", "--diff a --write"))
-      == CommandResult { exit_code: 2, stderr }
-    expect read_file("a") == untidy
-  })
-}
-
-test "--write replaces the untidy files that it's given, and no others" with scenarios {
-  with_files(team, () => {
-    expect run_command("--write team/more team/cc ./team/bb/debian/control")
-      == CommandResult { stdout: "team/more/dd/debian/control\nteam/bb/debian/control\n" }
-    expect read_file("team/more/dd/debian/control") == "Source: dd\n"
-    expect read_file("team/bb/debian/control") == "Source: bb\nBuild-Depends: cmake, zlib1g-dev\n"
-    expect run_command("--check team ./team/aa/debian/control")
-      == CommandResult { exit_code: 3, stdout: "team/aa/debian/control\n" }
-  })
-}
-
-test "--write goes on past a file that has mistakes, is missing or is read-only" with scenarios {
-  with_files([("bad", wrong), ("good", untidy), ("locked", untidy), ("last", untidy)], () => {
-    expect run_command("--write bad good")
-      == CommandResult { exit_code: 1, stdout: "good\n", stderr: mistake_in("bad") }
-
-    main_host().run_function(() => file_details.chmod("locked", 0o444))
-    stderr = concat([
-      "controlfmt: \"x\": no such file or folder\n",
-      "controlfmt: \"locked\": access is denied\n",
-    ]).utf8_lossy()
-    expect run_command("--write x ./locked last")
-      == CommandResult { exit_code: 2, stdout: "last\n", stderr }
-    expect read_file("bad") == wrong and read_file("locked") == untidy and read_file("x") is none
-    expect read_file("good") == tidy and read_file("last") == tidy
-  })
-}
-
-test "--write refuses standard input, and then writes nothing" with scenarios {
-  stderr =
-    "controlfmt: --write needs a file or a folder, and can't take standard input (see --help)\n"
-  with_files([("control", untidy)], () => {
-    expect run_command(each("--write control -", "--write -", "--write"), input: "Package: a\n")
-      == CommandResult { exit_code: 2, stderr }
-    expect read_file("control") == untidy
-  })
-}
-
-test "a full disk leaves each file as it was, and no other behind" with scenarios {
-  with_files([("a/debian/control", untidy), ("b", tidy)], () => {
-    room = each(0, 10)
-    main_host().edit_disk(disk => { disk.free_bytes = room })
-    run = run_command("--write a b")
-    expect run.exit_code == 2 and run.stdout == ""
-    expect run.stderr == "controlfmt: \"a/debian/control\": the disk is full\n"
-    expect read_file("a/debian/control") == untidy
-    expect main_host().run_function(() => io.list_names("a/debian")) == ["control"]
-  })
-}
-
-test "after a kill, a power loss or a failing disk, each file is the old one or its copy"
-    with scenarios {
-  with_files([("t/a/debian/control", untidy), ("b", untidy)], () => {
-    // If a sync fails, the next run finds a tidy file and leaves it alone, so a power loss can
-    // still bring the old bytes back. Those are allowed.
-    scenarios.check_all_or_nothing(each("--write t", "--write b"), second_run_lasts: false)
-  })
-}
-
-test "two runs at once leave the copy, and a check sees one version or the other" with scenarios {
-  with_files([("a", untidy)], () => {
-    scenarios.check_concurrent("--write a", each("--write a", "--diff a"), busy: ["changed"])
-  })
-}
-
-test "an edit that's made while a file is being tidied is kept, up to the last check"
-    with scenarios {
-  edited = "Package: edited\n"
-  refusal = CommandResult {
-    exit_code: 2,
-    stderr: "controlfmt: \"a\": it has changed since it was read\n",
-  }
-
-  var endings = List<(CommandResult, Text?)>()
-  for operation in 1..=20 {
-    with_files([("a", untidy)], () => {
-      (run, _) = sim.pause_at_file_operation(
-        operation,
-        1m,
-        () => run_command("--write a"),
-        _ => scenarios.write_file("a", edited),
-      )
-
-      endings.push((run, read_file("a")))
-    })
-  }
-
-  // No system call renames a file only if it's unchanged, so an edit just before that is lost.
-  endings.dedup()
-  expect endings[..3]
-    == [(CommandResult {}, edited), (refusal, edited), (CommandResult { stdout: "a\n" }, tidy)]
-}
-
-test "a file that has several names is handled once, under the first" with scenarios {
-  with_files([("t/a/debian/control", untidy)], () => {
-    main_host().run_function(() => file_details.make_symlink("t/a", "link"))
-    paths = "link t t//a t/a/../a/debian/control"
-    stdout = "link/debian/control\n"
-    expect run_command("--check {paths}") == CommandResult { exit_code: 3, stdout }
-    expect run_command("--diff {paths}") == run_command("--diff link")
-    expect run_command("--write {paths}") == CommandResult { stdout }
-  })
-}
-
-test "a diff for a link that's named keeps the link's name" with scenarios {
-  with_files([("a", untidy)], () => {
-    main_host().run_function(() => file_details.make_symlink("a", "link"))
-    stdout = "--- a/link\n+++ b/link\n@@ -1,2 +1,2 @@\n Package: a\n"
-      + "-Depends: z|y,b\n+Depends: b, z | y\n"
-    expect run_command("--diff link") == CommandResult { exit_code: 3, stdout }
-  })
-}
-
-test "each hard link is a file of its own, as it is to patch" with scenarios {
-  with_files([("a", untidy)], () => {
-    main_host().run_function(() => file_details.make_hard_link("a", "b"))
-    expect run_command("--check a b") == CommandResult { exit_code: 3, stdout: "a\nb\n" }
-    expect run_command("--write a b") == CommandResult { stdout: "a\nb\n" }
-    expect run_command("--check a b") == CommandResult {}
   })
 }
 
@@ -400,6 +81,101 @@ test "--tall puts a binary package's list on one line, however wide it is" with 
   })
 }
 
+// ## Messages
+
+test "every mistake is printed with its line number, and there's no copy" with scenarios {
+  stderr = """
+    bad:1: expected 'Name: value', or an indented continuation line
+    bad:3: '-A' isn't a field name, which is printable ASCII with no spaces and no leading '-'
+
+    """
+  with_files([("bad", "Package foo\n\n-A: b\n")], () => {
+    expect run_command("bad") == CommandResult { exit_code: 1, stderr }
+  })
+}
+
+test "each kind of mistake has its own words" with scenarios {
+  input = concat([
+    " a\n-----BEGIN PGP SIGNED MESSAGE-----\nA: \r",
+    [u8(0xff)],
+    "\na: 1\n b\n",
+    "Breaks: a | b\nProvides: a (>= 1)\nDepends: a [x !y], b c, d |\n\u{c}\n",
+  ])
+  stderr = """
+    <stdin>:1: this indented line has no field to continue (write an empty line in a description as ' .')
+    <stdin>:2: signed files aren't supported, since tidying would break the signature
+    <stdin>:3: the line isn't valid UTF-8
+    <stdin>:3: a carriage return may only come just before a line feed
+    <stdin>:4: a is already in this stanza, on line 3
+    <stdin>:5: a must fit on one line, so it can't be continued
+    <stdin>:6: this field can't have alternatives ('|')
+    <stdin>:7: this field can only give an exact version, with '='
+    <stdin>:8: either every architecture in the brackets has a '!', or none may
+    <stdin>:8: expected ',' or '|', but found 'c'
+    <stdin>:8: expected a package name, but the dependency ends here
+    <stdin>:9: this line looks empty, but has a form feed or a vertical tab
+
+    """
+  with_files([], () => {
+    expect run_command("", input) == CommandResult { exit_code: 1, stderr }
+    expect run_command("").stderr
+      == "<stdin>:1: there are no fields, and a control file needs at least one\n"
+  })
+}
+
+test "a long message isn't cut short" with scenarios {
+  name = "A".repeat(5000)
+  with_files([], () => {
+    expect run_command("", input: "{name}:\n{name}:\n").stderr
+      == "<stdin>:2: {name} is already in this stanza, on line 1\n"
+  })
+}
+
+test "a message can't send the file's escape codes to the terminal" with scenarios {
+  with_files([], () => {
+    run = run_command("", input: "\u{1b}[31m: b\n")
+    expect run.stderr.starts_with("<stdin>:1: ") and not run.stderr.contains("\u{1b}")
+  })
+}
+
+// ## The command line
+
+test "the help covers the options, the exit codes and CI" with scenarios {
+  with_files([], () => {
+    help = run_command("--help").stdout
+    expect help.contains("--tall")
+    expect help.contains(each("--diff", "--write", "debian/control", "Exit code", "--check ."))
+  })
+}
+
+test "a missing file or a wrong command line exits with 2" with scenarios {
+  with_files([("good", tidy), ("bad", wrong)], () => {
+    expect run_command("x")
+      == CommandResult { exit_code: 2, stderr: "controlfmt: \"x\": no such file or folder\n" }
+    expect run_command("good bad").exit_code == 2
+    expect run_command("--help").stdout.contains("usage")
+  })
+}
+
+test "two options together are a wrong command line" with scenarios {
+  stderr = "controlfmt: only one of --check, --diff and --write may be given (see --help)\n"
+  with_files([("a", untidy)], () => {
+    expect run_command(each("--check --diff a", "--write --check a", "--diff a --write"))
+      == CommandResult { exit_code: 2, stderr }
+    expect read_file("a") == untidy
+  })
+}
+
+test "--write refuses standard input, and then writes nothing" with scenarios {
+  stderr =
+    "controlfmt: --write needs a file or a folder, and can't take standard input (see --help)\n"
+  with_files([("control", untidy)], () => {
+    expect run_command(each("--write control -", "--write -", "--write"), input: "Package: a\n")
+      == CommandResult { exit_code: 2, stderr }
+    expect read_file("control") == untidy
+  })
+}
+
 test "--tall changes nothing about which command lines are wrong" with scenarios {
   with_files([("a", untidy), ("t/debian/control", untidy)], () => {
     line = each("a a", "t", "--check --write a", "--write", "--write a -")
@@ -409,7 +185,73 @@ test "--tall changes nothing about which command lines are wrong" with scenarios
   })
 }
 
-test "with --tall, the three options go by the tall copy" with scenarios {
+// ## What --check, --diff and --write share
+
+const team: List<(Str, [u8])> = [
+  ("team/bb/debian/control", "Source: bb\nBuild-Depends: zlib1g-dev,cmake\n"),
+  ("team/aa/debian/control", "Source: aa\nBuild-Depends: zlib1g-dev,cmake\n"),
+  ("team/aa/t/debian/control", "not a field\n"),
+  ("team/cc/debian/control", "Source: cc\nBuild-Depends: cmake, zlib1g-dev\n"),
+  ("team/.old/debian/control", "Source: old\nBuild-Depends: zlib1g-dev,cmake\n"),
+  ("team/more/dd/debian/control", "Source: dd\r\n"),
+]
+
+test "--check searches a tree of packages" with scenarios {
+  stdout = "team/aa/debian/control\nteam/bb/debian/control\nteam/more/dd/debian/control\n"
+  with_files(team, () => {
+    expect run_command(each("--check ./team/", "--check .", "--check team/aa team team/bb"))
+      == CommandResult { exit_code: 3, stdout }
+  })
+}
+
+test "the current folder's control file is called debian/control" with scenarios {
+  with_files([("debian/control", wrong)], () => {
+    expect run_command(each("--check .", "--check ./ debian/control"))
+      == CommandResult { exit_code: 1, stderr: mistake_in("debian/control") }
+  })
+}
+
+test "a folder that yields no file is a failure" with scenarios {
+  stderr = "controlfmt: docs: no debian/control was found in this folder or below it\n"
+  with_files([("docs/readme", "hello\n"), ("good", tidy), ("bad", wrong)], () => {
+    expect run_command("--check docs good bad")
+      == CommandResult { exit_code: 2, stderr: stderr + mistake_in("bad") }
+  })
+}
+
+test "a file that has several names is handled once, under the first" with scenarios {
+  with_files([("t/a/debian/control", untidy)], () => {
+    main_host().run_function(() => file_details.make_symlink("t/a", "link"))
+    paths = "link t t//a t/a/../a/debian/control"
+    stdout = "link/debian/control\n"
+    expect run_command("--check {paths}") == CommandResult { exit_code: 3, stdout }
+    expect run_command("--diff {paths}") == run_command("--diff link")
+    expect run_command("--write {paths}") == CommandResult { stdout }
+  })
+}
+
+test "each hard link is a file of its own, as it is to patch" with scenarios {
+  with_files([("a", untidy)], () => {
+    main_host().run_function(() => file_details.make_hard_link("a", "b"))
+    expect run_command("--check a b") == CommandResult { exit_code: 3, stdout: "a\nb\n" }
+    expect run_command("--write a b") == CommandResult { stdout: "a\nb\n" }
+    expect run_command("--check a b") == CommandResult {}
+  })
+}
+
+test "a failure outranks mistakes, which outrank an untidy file, and none stops the rest"
+    with scenarios {
+  with_files([("a", untidy), ("bad", wrong)], () => {
+    expect run_command(each("--check ./bad a", "--check a bad"))
+      == CommandResult { exit_code: 1, stdout: "a\n", stderr: mistake_in("bad") }
+
+    stderr = "controlfmt: \"x\": no such file or folder\n" + mistake_in("bad")
+    expect run_command("--check ./x bad a x")
+      == CommandResult { exit_code: 2, stdout: "a\n", stderr }
+  })
+}
+
+test "with --tall, --check, --diff and --write go by the tall copy" with scenarios {
   files: List<(Str, [u8])> = [
     ("team/aa/debian/control", "Source: aa\nBuild-Depends:\n cmake,\n zlib1g-dev,\n"),
     ("team/bb/debian/control", "Source: bb\nBuild-Depends: cmake, zlib1g-dev\n"),
@@ -432,92 +274,108 @@ test "with --tall, the three options go by the tall copy" with scenarios {
   })
 }
 
-table Place | folder: Str {
-  top       | "t"
-  first     | "t/a"
-  upstream  | "t/a/up"
-  dashed    | "t/a-b"
-  hidden    | "t/.old"
-  nested    | "t/b/c"
-  apart     | "u"
-}
+// ## --check
 
-table Contents | before: Str | after: Str {
-  is_tidy      | tidy        | tidy
-  is_untidy    | untidy      | tidy
-  is_wrong     | wrong       | wrong
-}
-
-// `covers` starts the name of every file that the path could stand for.
-table Argument | text: Str                 | covers: Str {
-  here         | "."                       | ""
-  top          | "./t/"                    | "t/"
-  first        | "t/a"                     | "t/a/"
-  hidden       | "t/.old"                  | "t/.old/"
-  apart        | "u//"                     | "u/"
-  one_file     | "./t/a/up/debian/control" | "t/a/up/debian/control"
-}
-
-// Works out what a path stands for by filtering the list of all files, with no search.
-fn model_files(all: [Text], argument: Argument) -> List<Text> {
-  covered = all.filter(name => name.starts_with(argument.covers))
-  visible = covered.filter(name => not name[argument.covers.size..].contains("."))
-  visible
-    .filter(name => not visible.any(other => {
-      other != name and name.starts_with(other.trim_suffix("debian/control"))
-    }))
-    .sorted_by(name => name.replace("/", " "))  // A folder comes before any longer name.
-}
-
-test "the three options agree with a model on any tree" (
-  packages: List<(Place, Contents)>,
-  last: Argument,
-  others: List<Argument>,
-) with scenarios {
-  arguments = others + [last]
-  tree = Map.of(packages, ((place, contents)) => ("{place.folder}/debian/control", contents))
-  var handled = List<Text>(), has_failure = false
-  for argument in arguments {
-    files = model_files(tree.keys(), argument)
-    if files.is_empty() { has_failure = true }
-    for name in files { handled.push_unique(name) }
-  }
-
-  changed = handled.filter(name => tree.get(name) == :is_untidy)
-  has_mistakes = handled.any(name => tree.get(name) == :is_wrong)
-  write_code = if has_failure { 2 } else if has_mistakes { 1 } else { 0 }
-  check_code = if write_code == 0 and changed.size > 0 { 3 } else { write_code }
-  listing = changed.map(name => "{name}\n").join("")
-  hunk = "@@ -1,2 +1,2 @@\n Package: a\n-Depends: z|y,b\n+Depends: b, z | y\n"
-  diffs = changed.map(name => "--- a/{name}\n+++ b/{name}\n{hunk}").join("")
-
-  paths = arguments.map(argument => argument.text).join(" ")
-  with_files([], () => {
-    for name, contents in tree { scenarios.write_file(name, contents.before) }
-
-    check = run_command("--check {paths}")
-    stderr = check.stderr
-    expect check == CommandResult { exit_code: check_code, stdout: listing, stderr }
-    expect stderr.lines()
-        .filter(line => not line.starts_with("controlfmt: "))
-        .map(line => "{line}\n")
-      == handled.filter(name => tree.get(name) == :is_wrong).map(name => mistake_in(name))
-    expect run_command("--diff {paths}")
-      == CommandResult { exit_code: check_code, stdout: diffs, stderr }
-    expect run_command("--write {paths}")
-      == CommandResult { exit_code: write_code, stdout: listing, stderr }
-    expect run_command("--check {paths}") == CommandResult { exit_code: write_code, stderr }
-    for name, contents in tree {
-      expect read_file(name) == if handled.has(name) { contents.after } else { contents.before }
-    }
+test "--check names each untidy file once, in the order given" with scenarios {
+  with_files([("a", untidy), ("b", "A: b\r\n"), ("tidy", tidy)], () => {
+    expect run_command("--check ./b tidy a b ././a")
+      == CommandResult { exit_code: 3, stdout: "b\na\n" }
+    expect run_command("--check tidy") == CommandResult {}
+    expect read_file("a") == untidy
   })
 }
 
-test "the help covers the options, the exit codes and CI" with scenarios {
+test "--check reads standard input once, and tells it from a file" with scenarios {
+  with_files([("-", untidy), ("<stdin>", wrong)], () => {
+    expect run_command("--check", input: "Package: a\nDepends: b, z")
+      == CommandResult { exit_code: 3, stdout: "<stdin>\n" }
+    expect run_command("--check - ./- -", input: untidy)
+      == CommandResult { exit_code: 3, stdout: "<stdin>\n-\n" }
+    expect run_command("--check - '<stdin>'", input: tidy)
+      == CommandResult { exit_code: 1, stderr: mistake_in("<stdin>") }
+  })
+}
+
+// ## --diff
+
+test "--diff prints each untidy file's changes, with three lines of context" with scenarios {
+  hello = """
+    Source: hello
+    Build-Depends: texinfo,debhelper-compat(=13)
+
+    Package: hello
+    Architecture: any
+    Description: greets
+     the world
+
+    """
+  stdout = concat([
+    "--- a/hello/debian/control\n+++ b/hello/debian/control\n@@ -1,5 +1,5 @@\n Source: hello\n",
+    "-Build-Depends: texinfo,debhelper-compat(=13)\n",
+    "+Build-Depends: debhelper-compat (= 13), texinfo\n \n Package: hello\n Architecture: any\n",
+  ]).utf8_lossy()
+  with_files([("hello/debian/control", hello), ("good", tidy), ("bad", wrong)], () => {
+    expect run_command("--diff hello") == CommandResult { exit_code: 3, stdout }
+    expect run_command("--diff good") == CommandResult {}
+    expect run_command("--diff bad good hello")
+      == CommandResult { exit_code: 1, stdout, stderr: mistake_in("bad") }
+    expect read_file("hello/debian/control") == hello
+  })
+}
+
+test "--diff reads standard input, and shows a missing line feed" with scenarios {
+  stdout = "--- a/<stdin>\n+++ b/<stdin>\n@@ -1 +1 @@\n-A: b\n\\ No newline at end of file\n+A: b\n"
   with_files([], () => {
-    help = run_command("--help").stdout
-    expect help.contains("--tall")
-    expect help.contains(each("--diff", "--write", "debian/control", "Exit code", "--check ."))
+    expect run_command(each("--diff", "--diff -"), input: "A: b")
+      == CommandResult { exit_code: 3, stdout }
+  })
+}
+
+test "--diff shows a missing line feed after a list that's otherwise tidy" with scenarios {
+  stdout = "--- a/<stdin>\n+++ b/<stdin>\n@@ -1,2 +1,2 @@\n Package: pp\n"
+    + "-Depends: aa\n\\ No newline at end of file\n+Depends: aa\n"
+  with_files([], () => {
+    expect run_command("--diff", input: "Package: pp\nDepends: aa")
+      == CommandResult { exit_code: 3, stdout }
+  })
+}
+
+test "a diff for a link that's named keeps the link's name" with scenarios {
+  with_files([("a", untidy)], () => {
+    main_host().run_function(() => file_details.make_symlink("a", "link"))
+    stdout = "--- a/link\n+++ b/link\n@@ -1,2 +1,2 @@\n Package: a\n"
+      + "-Depends: z|y,b\n+Depends: b, z | y\n"
+    expect run_command("--diff link") == CommandResult { exit_code: 3, stdout }
+  })
+}
+
+// ## --write
+
+test "--write replaces the untidy files that it's given, and no others" with scenarios {
+  with_files(team, () => {
+    expect run_command("--write team/more team/cc ./team/bb/debian/control")
+      == CommandResult { stdout: "team/more/dd/debian/control\nteam/bb/debian/control\n" }
+    expect read_file("team/more/dd/debian/control") == "Source: dd\n"
+    expect read_file("team/bb/debian/control") == "Source: bb\nBuild-Depends: cmake, zlib1g-dev\n"
+    expect run_command("--check team ./team/aa/debian/control")
+      == CommandResult { exit_code: 3, stdout: "team/aa/debian/control\n" }
+  })
+}
+
+test "--write goes on past a file that has mistakes, is missing or is read-only" with scenarios {
+  with_files([("bad", wrong), ("good", untidy), ("locked", untidy), ("last", untidy)], () => {
+    expect run_command("--write bad good")
+      == CommandResult { exit_code: 1, stdout: "good\n", stderr: mistake_in("bad") }
+
+    main_host().run_function(() => file_details.chmod("locked", 0o444))
+    stderr = concat([
+      "controlfmt: \"x\": no such file or folder\n",
+      "controlfmt: \"locked\": access is denied\n",
+    ]).utf8_lossy()
+    expect run_command("--write x ./locked last")
+      == CommandResult { exit_code: 2, stdout: "last\n", stderr }
+    expect read_file("bad") == wrong and read_file("locked") == untidy and read_file("x") is none
+    expect read_file("good") == tidy and read_file("last") == tidy
   })
 }
 
@@ -529,4 +387,59 @@ test "--write leaves a file alone if a line has lost its indentation, and says t
     expect run_command("--write .") == CommandResult { exit_code: 1, stderr }
     expect read_file("debian/control") == text
   })
+}
+
+test "a full disk leaves each file as it was, and no other behind" with scenarios {
+  with_files([("a/debian/control", untidy), ("b", tidy)], () => {
+    room = each(0, 10)
+    main_host().edit_disk(disk => { disk.free_bytes = room })
+    run = run_command("--write a b")
+    expect run.exit_code == 2 and run.stdout == ""
+    expect run.stderr == "controlfmt: \"a/debian/control\": the disk is full\n"
+    expect read_file("a/debian/control") == untidy
+    expect main_host().run_function(() => io.list_names("a/debian")) == ["control"]
+  })
+}
+
+test "after a kill, a power loss or a failing disk, each file is the old one or its copy"
+    with scenarios {
+  with_files([("t/a/debian/control", untidy), ("b", untidy)], () => {
+    // If a sync fails, the next run finds a tidy file and leaves it alone, so a power loss can
+    // still bring the old bytes back. Those are allowed.
+    scenarios.check_all_or_nothing(each("--write t", "--write b"), second_run_lasts: false)
+  })
+}
+
+test "two runs at once leave the copy, and a check sees one version or the other" with scenarios {
+  with_files([("a", untidy)], () => {
+    scenarios.check_concurrent("--write a", each("--write a", "--diff a"), busy: ["changed"])
+  })
+}
+
+test "an edit that's made while a file is being tidied is kept, up to the last check"
+    with scenarios {
+  edited = "Package: edited\n"
+  refusal = CommandResult {
+    exit_code: 2,
+    stderr: "controlfmt: \"a\": it has changed since it was read\n",
+  }
+
+  var endings = List<(CommandResult, Text?)>()
+  for operation in 1..=20 {
+    with_files([("a", untidy)], () => {
+      (run, _) = sim.pause_at_file_operation(
+        operation,
+        1m,
+        () => run_command("--write a"),
+        _ => scenarios.write_file("a", edited),
+      )
+
+      endings.push((run, read_file("a")))
+    })
+  }
+
+  // No system call renames a file only if it's unchanged, so an edit just before that is lost.
+  endings.dedup()
+  expect endings[..3]
+    == [(CommandResult {}, edited), (refusal, edited), (CommandResult { stdout: "a\n" }, tidy)]
 }
