@@ -20,10 +20,10 @@ fn refusal(owner: Line) -> Reason? {
 }
 
 pub fn check(all_lines: [Line]) -> List<Problem> {
-  // Every forbidden continuation line is reported, and no other line is.
+  // Every continuation line with nothing that it may continue is reported, and no other line is.
   spec source_lines = all_lines.map(line => line.meaning())
-  claim every index in 0..all_lines.size {
-    if format.is_forbidden(source_lines, index) {
+  claim every index, line in all_lines {
+    if line is :continuation(_) and not format.may_be_continued(source_lines[..index]) {
       any problem in result { problem.line == index + 1 }
     }
   }
@@ -32,19 +32,15 @@ pub fn check(all_lines: [Line]) -> List<Problem> {
 
   var problems = List<Problem>(), current = refusal(:blank)
   for index, line in all_lines {
-    spec owner = format.last_owner(source_lines[..index])
-
-    invariant (current is not none)
-      == (owner is :blank or (owner is :field(name, _) and not format.may_continue(name)))
+    invariant (current is none) == format.may_be_continued(source_lines[..index])
 
     match line {
-      :comment(_) => {}  // A comment doesn't end a field.
-      :continuation(text) if lines.is_white_space(text) =>
-        problems.push(Problem { line: index + 1, reason: :only_white_space })
+      :comment(_) | :false_blank(_, is_indented: true) => {}  // These don't end a field.
       :continuation(_) => if current is some(reason) {
         problems.push(Problem { line: index + 1, reason })
       }
-      :blank | :field(_, _) | :unreadable(_) => current = refusal(line)
+      :blank | :field(_, _) | :unreadable(_) | :false_blank(_, is_indented: false) =>
+        current = refusal(line)
     }
   }
 

@@ -45,6 +45,15 @@ pub fn tidy(input: [u8], style: Style = :compact) -> Text {
   all_lines = lines.split(text)
   var found =
     lines.check_encoding(input) + lines.check_syntax(all_lines) + continuations.check(all_lines)
+
+  // check_syntax has the false blanks, and continuations.check has the other forbidden lines.
+  prove every index, line in all_lines {
+    if format.is_forbidden(source_lines, index) {
+      line is :false_blank(_, _)
+        or (line is :continuation(_) and not format.may_be_continued(source_lines[..index]))
+    }
+  }
+
   output = tidy_stanzas(stanzas.group(all_lines), style, edit found)
 
   if found.is_empty() and not all_lines.any(line => line is :field(_, _)) {

@@ -140,7 +140,7 @@ test "a variable or a URL that has lost its indentation is reported" {
     == [4]
 }
 
-// dpkg takes such a line for the stanza's end, and refuses the next.
+// dpkg takes such a false blank for the stanza's end, and refuses the next line.
 test "a line of only white space is reported if it has a form feed or a vertical tab" {
   input = "Package: a\nDescription: x\n y\n {each("\u{c}", "\u{b}")}\n z\n"
   expect problems_in(input).map(problem => problem.line) == [4]
@@ -149,20 +149,19 @@ test "a line of only white space is reported if it has a form feed or a vertical
 test "a false blank is reported wherever it is, whether or not it's indented" {
   above = each("", "Package: a", "Description: a", "X-Note: a", "# c")
   line = each("\u{c}", "\u{b} ", " \u{c}", "\t\u{b}\u{c} \r")
-  expect problems_in("A: b\n{above}\n{line}\nB: c\n")
-    == [Problem { line: 3, reason: :only_white_space }]
+  expect problems_in("A: b\n{above}\n{line}\nB: c\n") == [Problem { line: 3, reason: :false_blank }]
 }
 
 test "an indented false blank doesn't hide a forbidden continuation line below it" {
   expect problems_in("Package: pp\n \u{c}\n more\n") == [
-    Problem { line: 2, reason: :only_white_space },
+    Problem { line: 2, reason: :false_blank },
     Problem { line: 3, reason: :must_be_one_line("Package") },
   ]
 }
 
 test "a list is still checked at an indented false blank, and below it" {
   expect problems_in("Depends: a,\n \u{c}\n , b c\n") == [
-    Problem { line: 2, reason: :only_white_space },
+    Problem { line: 2, reason: :false_blank },
     Problem { line: 2, reason: :unexpected("a package name", "\u{c}") },
     Problem { line: 3, reason: :unexpected("',' or '|'", "c") },
   ]
@@ -170,7 +169,7 @@ test "a list is still checked at an indented false blank, and below it" {
 
 test "the lines below an unindented false blank belong to no field, and aren't reported" {
   expect problems_in("{each("Package", "Depends")}: a\n\u{c}\n b\n")
-    == [Problem { line: 2, reason: :only_white_space }]
+    == [Problem { line: 2, reason: :false_blank }]
 }
 
 // ## What a list may hold

@@ -102,21 +102,29 @@ pub spec fn last_owner(above: [Line]) -> Line {
   if last is :comment(_) | :continuation(_) { last_owner(above[..above.size - 1]) } else { last }
 }
 
-// dpkg takes such a line for the end of a stanza.
+// Says whether a continuation line may come next. Below an unreadable line we can't tell.
+pub spec fn may_be_continued(above: [Line]) -> Bool {
+  match last_owner(above) {
+    :blank => false
+    :field(name, _) => may_continue(name)
+    else => true
+  }
+}
+
 pub spec fn is_white_space(text: [u8]) -> Bool {
   every byte in text { byte is ' ' | '\t' | 0x0b | 0x0c }
 }
 
-// Says whether this line continues a one-line field, or no field, or has only white space.
+// dpkg takes such a line for the end of a stanza, and Policy doesn't.
+pub spec fn is_false_blank(text: [u8]) -> Bool {
+  is_white_space(text) and (text.has(0x0b) or text.has(0x0c))
+}
+
+// Says whether this is an indented line that continues a one-line field, or no field, or is a false
+// blank.
 pub spec fn is_forbidden(lines: [Line], index: Int) -> Bool {
   some(:continuation(text)) = lines.get(index) else return false
-  if is_white_space(text) { return true }
-
-  match last_owner(lines[..index]) {
-    :blank => true
-    :field(name, _) => not may_continue(name)
-    else => false
-  }
+  is_false_blank(text) or not may_be_continued(lines[..index])
 }
 
 // ## Stanzas

@@ -7,11 +7,15 @@ import ./problems { Problem, Reason }
 pub const horizontal_space = ascii_set(" \t")
 const white_space = ascii_set(" \t\u{b}\u{c}")
 
+// A false blank is a line of only white space that has a form feed or a vertical tab. dpkg ends a
+// stanza there and Policy doesn't, so it's always a mistake. An indented one still continues its
+// field, so that it hides no mistake below it. Any other is like a line that can't be read.
 pub type Line =
   | blank
   | comment(Str)
   | field(name: Str, value: Str)  // The value has no space around it.
   | continuation(Str)             // The whole line, with its indentation.
+  | false_blank(text: Str, is_indented: Bool)
   | unreadable(Reason)
 
 pub spec fn Line.meaning(self) -> format.Line {
@@ -19,8 +23,17 @@ pub spec fn Line.meaning(self) -> format.Line {
     :blank => :blank
     :comment(text) => :comment(text.bytes)
     :field(name, value) => :field(name.bytes, value.bytes)
-    :continuation(text) => :continuation(text.bytes)
-    :unreadable(_) => :unreadable
+    :continuation(text) | :false_blank(text, is_indented: true) => :continuation(text.bytes)
+    :unreadable(_) | :false_blank(_, is_indented: false) => :unreadable
+  }
+}
+
+// What's wrong with this line, whatever is around it.
+fn Line.mistake(self) -> Reason? {
+  match self {
+    :false_blank(_, _) => :false_blank
+    :unreadable(reason) => reason
+    :blank | :comment(_) | :field(_, _) | :continuation(_) => none
   }
 }
 
@@ -28,26 +41,16 @@ fn is_field_name(name: Str) -> Bool {
   not name.is_empty() and not name.starts_with("-") and name.bytes.all(byte => byte is '!'..='~')
 }
 
-// dpkg ends a stanza at any such line, but Policy only at one of spaces and tabs.
-pub fn is_white_space(text: Str) -> Bool {
-  claim result == format.is_white_space(text)
-
-  text.bytes.all(byte => white_space.has(byte))
-}
-
 fn classify(text: Str) -> Line {
-  // Just the indented lines that have something on them are continuations, and they're kept whole.
-  claim (result is :continuation(_))
-    == (text.size > 0
-      and text[0] is ' ' | '\t'
-      and any byte in text.bytes { byte is not ' ' | '\t' })
-  claim if result is :continuation(kept) { kept == text }
   claim result.meaning() == format.read_line(text)
+  claim (result is :false_blank(_, _)) == format.is_false_blank(text)
 
   if text.trim_chars(horizontal_space).is_empty() { return :blank }
   if text.starts_with("#") { return :comment(text) }
-  if horizontal_space.has(text[0]) { return :continuation(text) }
-  if is_white_space(text) { return :unreadable(:only_white_space) }
+
+  is_indented = horizontal_space.has(text[0])
+  if text.bytes.all(byte => white_space.has(byte)) { return :false_blank(text, is_indented) }
+  if is_indented { return :continuation(text) }
   if text.starts_with("-----BEGIN PGP ") { return :unreadable(:signed_file) }
 
   // The colon in a variable or a URL doesn't end a field's name, though dpkg takes it so.
@@ -61,6 +64,11 @@ fn classify(text: Str) -> Line {
 // The line at index i is line number i + 1.
 pub fn split(text: Str) -> List<Line> {
   claim result.map(line => line.meaning()) == format.read_lines(text)
+  claim every line in result {
+    if line.meaning() is :continuation(kept) {
+      (line is :false_blank(_, _)) == format.is_false_blank(kept)
+    }
+  }
 
   text.lines().map(line => classify(line))
 }
@@ -91,16 +99,16 @@ pub fn check_encoding(input: [u8]) -> List<Problem> {
 }
 
 pub fn check_syntax(lines: [Line]) -> List<Problem> {
-  claim result.is_empty() == every line in lines { line is not :unreadable(_) }
+  claim result.is_empty() == every line in lines { line is not :unreadable(_) | :false_blank(_, _) }
   claim every index, line in lines {
-    if line is :unreadable(_) {
+    if line is :unreadable(_) | :false_blank(_, _) {
       any problem in result { problem.line == index + 1 }
     }
   }
 
   var problems = List<Problem>()
   for index, line in lines {
-    if line is :unreadable(reason) { problems.push(Problem { line: index + 1, reason }) }
+    if line.mistake() is some(reason) { problems.push(Problem { line: index + 1, reason }) }
   }
 
   problems

@@ -3,6 +3,8 @@ test "each kind of line" {
   expect classify("# a: b ") == :comment("# a: b ")
   expect classify(" # a: b ") == :continuation(" # a: b ")
   expect classify("\tmore") == :continuation("\tmore")
+  expect classify(" \u{c}") == :false_blank(" \u{c}", is_indented: true)
+  expect classify("\u{b} ") == :false_blank("\u{b} ", is_indented: false)
   expect classify("Homepage:\t https://a.example ") == :field("Homepage", "https://a.example")
   expect classify("Depends:") == :field("Depends", "")
 }

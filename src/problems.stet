@@ -14,7 +14,7 @@ pub type Reason =
   | no_fields
   | must_be_one_line(name: Text)
   | nothing_to_continue
-  | only_white_space
+  | false_blank
   | unexpected(expected: Text, found: Text)
   | entry_cut_short(expected: Text)
   | mixed_architectures
@@ -36,7 +36,7 @@ pub fn Reason.message(self) -> Text {
     :must_be_one_line(name) => "{name} must fit on one line, so it can't be continued"
     :nothing_to_continue =>
       "this indented line has no field to continue (write an empty line in a description as ' .')"
-    :only_white_space => "this line looks empty, but has a form feed or a vertical tab"
+    :false_blank => "this line looks empty, but has a form feed or a vertical tab"
     :unexpected(expected, found) => "expected {expected}, but found '{found}'"
     :entry_cut_short(expected) => "expected {expected}, but the dependency ends here"
     :mixed_architectures => "either every architecture in the brackets has a '!', or none may"

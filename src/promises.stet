@@ -205,7 +205,7 @@ pub proof fn added_group_adds_one_line(before: [u8], after: [u8], i: Int, j: Int
 // A line of only white space is reported unless it's just spaces and tabs, whatever is above it.
 pub proof fn false_blanks_are_reported(input: [u8], style: Style) {
   claim every index, text in format.without_byte_order_mark(input.utf8_lossy()).line_list() {
-    if format.is_white_space(text) and (text.has(0x0b) or text.has(0x0c)) {
+    if format.is_false_blank(text) {
       control.tidy(input, style) fails control.Rejected { problems }
         and any problem in problems { problem.line == index + 1 }
     }

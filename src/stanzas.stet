@@ -65,7 +65,7 @@ fn Stanza.is_empty(self) -> Bool { @comments.is_empty() and @fields.is_empty() }
 // are passed over here, so that the rest of the file can still be checked.
 pub fn group(all_lines: [Line]) -> List<Stanza> {
   spec source_lines = all_lines.map(line => line.meaning())
-  spec is_readable = every line in all_lines { line is not :unreadable(_) }
+  spec is_readable = every line in all_lines { line.meaning() is not :unreadable }
   claim if is_readable { meanings(result) == format.read_stanzas(source_lines) }
   claim every each in result { each.is_in_line_order() }
 
@@ -96,8 +96,10 @@ pub fn group(all_lines: [Line]) -> List<Stanza> {
       } else {
         stanza.comments.push(text)
       }
-      :continuation(text) => if is_in_field { stanza.extend_field(:continuation(text)) }
-      :unreadable(_) => is_in_field = false
+      :continuation(text) | :false_blank(text, is_indented: true) => if is_in_field {
+        stanza.extend_field(:continuation(text))
+      }
+      :unreadable(_) | :false_blank(_, is_indented: false) => is_in_field = false
     }
   }
 

@@ -25,6 +25,8 @@ fn is_name(word: Str, allowed: AsciiSet) -> Bool {
 // one is left in, and no word may hold its `$`.
 fn fill_variables(word: Str) -> Text {
   claim layout.is_word(result) == layout.is_word(word)
+
+  // is_package only looks at the filled word, so it needs this to show that it refuses white space.
   claim if format.is_white_space(word) { result == word }
 
   var filled = "", rest = word
@@ -42,6 +44,8 @@ pub fn starts_with_variable(word: Str) -> Bool { word.starts_with("$\{") }
 
 // The name may have an architecture qualifier, as in python3:any.
 pub fn is_package(word: Str) -> Bool {
+  // A form feed doesn't end a word, and a folded list can have a name alone on a line. If that
+  // could be white space, a copy could have a false blank, and would be refused.
   claim if result { layout.is_word(word) and not format.is_white_space(word) }
 
   filled = fill_variables(word)

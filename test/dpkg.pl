@@ -60,14 +60,14 @@ sub respaced_lists {
 
 # Puts each byte on a line in a description, alone or among spaces. If the program accepts that,
 # dpkg has to find no mistake either, and the same stanzas.
-sub check_nearly_blank_lines {
+sub check_false_blanks {
     for my $line (map { ($_, " $_", "\t$_ $_") } map { chr } 0 .. 32, 127, 0x85, 0xa0) {
         my $text = "Package: a\nDescription: x\n y\n$line\nSection: z\n";
-        open my $file, '>', 'nearly_blank' or die "nearly_blank: $!\n";
+        open my $file, '>', 'false_blank' or die "false_blank: $!\n";
         print $file $text;
-        close $file or die "nearly_blank: $!\n";
+        close $file or die "false_blank: $!\n";
 
-        my $copy = `"\$PROGRAM" nearly_blank 2> /dev/null`;
+        my $copy = `"\$PROGRAM" false_blank 2> /dev/null`;
         next if $? >> 8 == 1;
         open my $handle, '<', \$text or die "$!\n";
         my $stanzas = 0;
@@ -79,7 +79,7 @@ sub check_nearly_blank_lines {
 
 my @files = @ARGV ? @ARGV : (dirname($0) . '/../example/control');
 if (not @ARGV) {
-    check_nearly_blank_lines();
+    check_false_blanks();
     system('dpkg-query --status > installed') == 0 or die "dpkg-query failed\n";
     open my $respaced, '>', 'respaced' or die "respaced: $!\n";
     print $respaced respaced_lists();

@@ -14,7 +14,7 @@ spec fn is_allowed(field: Field) -> Bool {
 
 spec fn are_extras(lines: [Line]) -> Bool {
   every line in lines {
-    line is :comment(_) or (line is :continuation(text) and not format.is_white_space(text))
+    line is :comment(_) or (line is :continuation(text) and not format.is_false_blank(text))
   }
 }
 
@@ -88,7 +88,7 @@ proof fn spaced_starts_with_first(tokens: [[u8]]) {
   if tokens.size > 1 { spaced_starts_with_first(tokens[..tokens.size - 1]) }
 }
 
-// Each group's line has a package's name on it, so it isn't white space.
+// Each group's line has a package's name on it, so it isn't a false blank.
 proof fn folded_lines_are_extras(
   groups: [Group],
   count: Int,
