@@ -276,6 +276,10 @@ pub spec fn without_qualifier(word: [u8]) -> [u8] {
 // The name of the group's first package.
 pub spec fn Group.package_name(self) -> [u8] { without_qualifier(@tokens.first() else "") }
 
+pub spec fn entries_for(package: [u8], groups: [Group]) -> [Group] {
+  groups.filter(group => group.package_name() == package)
+}
+
 pub spec data DependencyList { groups: List<Group>, comments_below: List<List<u8>> }
 
 // `comments` are those that no token has followed yet.

@@ -1,6 +1,6 @@
 // What SPEC.md promises, from the bytes of a file to the bytes of its copy.
 import ./control { Style }
-import ./format { Field, Line, Stanza }
+import ./format { Field, Line, Stanza, entries_for, read_list }
 import ./grammar
 import ./layout
 import ./proofs/added_group
@@ -13,8 +13,8 @@ import ./proofs/valid_copy
 // and its tokens in their order, so its alternatives keep theirs.
 spec fn is_same_list(a: Field, b: Field) -> Bool {
   a.name == b.name
-    and is_permutation(format.read_list(a).groups, format.read_list(b).groups)
-    and format.read_list(a).comments_below == format.read_list(b).comments_below
+    and is_permutation(read_list(a).groups, read_list(b).groups)
+    and read_list(a).comments_below == read_list(b).comments_below
 }
 
 // Any field but a list that's tidied has to stay exactly as it is.
@@ -41,10 +41,6 @@ pub proof fn meaning_is_kept(input: [u8], style: Style) {
   if format.is_readable(input) { reading_files.copy_reads_back(input, style) }
 }
 
-spec fn entries_for(package: [u8], field: Field) -> [format.Group] {
-  format.read_list(field).groups.filter(group => group.package_name() == package)
-}
-
 // In a list that allows no alternatives, dpkg merges the entries for one package from left to
 // right, so their order is part of the meaning. A copy keeps it.
 pub proof fn entries_keep_their_order(input: [u8], style: Style, package: [u8]) {
@@ -52,7 +48,8 @@ pub proof fn entries_keep_their_order(input: [u8], style: Style, package: [u8]) 
     every i, stanza in format.read(input) {
       every j, field in stanza.fields {
         if format.list_kind(field.name) is some(:packages | :exact_packages) {
-          entries_for(package, format.read(output)[i].fields[j]) == entries_for(package, field)
+          entries_for(package, read_list(format.read(output)[i].fields[j]).groups)
+            == entries_for(package, read_list(field).groups)
         }
       }
     }
@@ -61,11 +58,11 @@ pub proof fn entries_keep_their_order(input: [u8], style: Style, package: [u8]) 
   if format.is_readable(input) { reading_files.copy_reads_back(input, style) }
   prove every field: Field {
     if format.list_kind(field.name) is some(kind) and kind != :choices {
-      sorting.entries_for(package, layout.sorted(format.read_list(field), kind).groups)
-        == entries_for(package, field)
+      entries_for(package, layout.sorted(read_list(field), kind).groups)
+        == entries_for(package, read_list(field).groups)
     }
   } by {
-    groups = format.read_list(field).groups
+    groups = read_list(field).groups
     if format.list_kind(field.name) is some(kind) and kind != :choices {
       sorting.one_package_stays_in_order(groups, groups.size, kind, package)
     }
@@ -94,7 +91,7 @@ pub proof fn lists_are_sorted(input: [u8], style: Style) {
       every field in stanza.fields {
         if format.is_tidied_list(format.read(input), i, field.name) {
           format.list_kind(field.name) is some(kind)
-            and layout.is_sorted(format.read_list(field).groups, kind)
+            and layout.is_sorted(read_list(field).groups, kind)
         }
       }
     }
@@ -117,7 +114,7 @@ pub proof fn packaged_lists_are_not_folded(input: [u8], style: Style) {
               or (style == :tall and not layout.is_binary_control(stanzas)) {
             not format.lower_case(field.name).starts_with("x")
           } else {
-            any group in format.read_list(field).groups { group.comments.size > 0 }
+            any group in read_list(field).groups { group.comments.size > 0 }
           }
         }
       }
@@ -157,8 +154,8 @@ pub spec fn gains_a_group(after: Field, before: Field) -> Bool {
   after.name == before.name
     and format.list_kind(before.name) is not none
     and has_one_more(
-      format.read_list(after).groups.map(group => group.tokens),
-      format.read_list(before).groups.map(group => group.tokens),
+      read_list(after).groups.map(group => group.tokens),
+      read_list(before).groups.map(group => group.tokens),
     )
 }
 

@@ -147,8 +147,6 @@ pub fn first_line(name: Str, value: Str) -> Text {
 
 pub fn Field.unchanged_lines(self) -> List<Text> {
   // Every line below the first is written exactly as it was read, and in the same place.
-  claim result.size == 1 + @rest.size
-  claim every index in 0..@rest.size { result[index + 1] == @rest[index].text() }
   claim spells(result, layout.field_lines(@meaning()))
 
   var output: List<Text> = [first_line(@name, @value)]

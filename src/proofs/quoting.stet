@@ -1,7 +1,6 @@
 // Tidying a list neither adds a quote to it nor drops one, since a quote lies within one token.
 import ../format {
   Field, Group, Line, ListSoFar, has_quote, could_name_a_list, read_list, read_tokens,
-  starts_with_quote,
 }
 
 spec fn tokens_quote(tokens: [[u8]], name: [u8]) -> Bool {

@@ -1,11 +1,11 @@
 // What's found when a tidied copy is read.
 import ../control { Style }
 import ../dependencies { Folding }
-import ../format { Field, Stanza, read_list }
+import ../format { Field, read_list }
 import ../layout { tidied_list, tidied_stanzas }
 import ./reading_lines
 import ./reading_lists
-import ./reading_stanzas { is_writable_field, is_writable_stanza }
+import ./reading_stanzas { is_writable_field }
 import ./sorting
 
 // Says whether `tidied` could be written, and has the same list as `field` but in order.
@@ -18,7 +18,7 @@ pub spec fn reads_back(tidied: Field, field: Field) -> Bool {
     and read_list(tidied) == layout.sorted(read_list(field), kind)
 }
 
-proof fn field_reads_back(field: Field, folding: Folding) {
+proof fn tidied_list_reads_back(field: Field, folding: Folding) {
   require is_writable_field(field)
   claim reads_back(tidied_list(field, folding), field)
 
@@ -58,7 +58,7 @@ pub proof fn copy_reads_back(input: [u8], style: Style) {
       }
     }
   } by {
-    field_reads_back(field, layout.folding_of(stanzas, style))
+    tidied_list_reads_back(field, layout.folding_of(stanzas, style))
   }
 
   reading_stanzas.stanzas_read_back(tidied)

@@ -65,13 +65,13 @@ proof fn group_reads_back(list: ListSoFar, before: [[u8]], tokens: [[u8]]) {
   if tokens.size > 1 { group_reads_back(list, before, tokens[..tokens.size - 1]) }
 }
 
-proof fn comments_read_back(list: ListSoFar, above: [Line], comments: [[u8]]) {
+proof fn list_comments_read_back(list: ListSoFar, above: [Line], comments: [[u8]]) {
   spec start = list.with_lines(above)
   claim list.with_lines(above + comment_lines(comments))
     == ListSoFar { ..start, comments: start.comments + comments }
 
   if comments.size > 0 {
-    comments_read_back(list, above, comments[..comments.size - 1])
+    list_comments_read_back(list, above, comments[..comments.size - 1])
   }
 }
 
@@ -114,7 +114,7 @@ proof fn folded_lines_read_back(groups: [Group], count: Int, has_last_comma: Boo
     comma = if has_comma { "," } else { "" }
     above = folded(groups, count - 1, has_last_comma) + comment_lines(group.comments)
     folded_lines_read_back(groups, count - 1, has_last_comma)
-    comments_read_back(ListSoFar {}, folded(groups, count - 1, has_last_comma), group.comments)
+    list_comments_read_back(ListSoFar {}, folded(groups, count - 1, has_last_comma), group.comments)
     spaced_tokens_read_back(group.tokens)
     tokens_in_two(spaced(group.tokens), comma)
     text = " " + spaced(group.tokens) + comma
@@ -132,14 +132,14 @@ pub proof fn list_reads_back(name: [u8], list: DependencyList, folding: Folding)
   claim read_list(field) == list and is_writable_field(field)
 
   folded_lines_read_back(list.groups, list.groups.size, folding == :tall)
-  comments_read_back(
+  list_comments_read_back(
     ListSoFar {},
     folded(list.groups, list.groups.size, folding == :tall),
     list.comments_below,
   )
   if every group in list.groups { group.comments.size == 0 } {
     one_line_reads_back(list.groups)
-    comments_read_back(
+    list_comments_read_back(
       ListSoFar {}.with_tokens(read_tokens(on_one_line(list.groups))),
       [],
       list.comments_below,

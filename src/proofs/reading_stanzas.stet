@@ -32,12 +32,14 @@ pub proof fn stanzas_are_writable(lines: [Line]) {
   if lines.size > 0 { stanzas_are_writable(lines[..lines.size - 1]) }
 }
 
-proof fn comments_read_back(above: [Line], comments: [[u8]]) {
+proof fn stanza_comments_read_back(above: [Line], comments: [[u8]]) {
   require stanzas_so_far(above).current.is_empty()
   claim stanzas_so_far(above + comment_lines(comments))
     == StanzasSoFar { ..stanzas_so_far(above), current: Stanza { comments } }
 
-  if comments.size > 0 { comments_read_back(above, comments[..comments.size - 1]) }
+  if comments.size > 0 {
+    stanza_comments_read_back(above, comments[..comments.size - 1])
+  }
 }
 
 proof fn field_reads_back(above: [Line], field: Field) {
@@ -68,7 +70,7 @@ proof fn stanza_reads_back(above: [Line], stanza: Stanza) {
     field_reads_back(above + stanza_lines(earlier), last)
     prove stanza_lines(stanza) == stanza_lines(earlier) + field_lines(last)
   } else {
-    comments_read_back(above, stanza.comments)
+    stanza_comments_read_back(above, stanza.comments)
   }
 }
 

@@ -3,7 +3,7 @@ import ../control { Style }
 import ../dependencies { Folding }
 import ../fields { ListKind }
 import ../format { Field, Group, Stanza, read_list }
-import ../layout { folding_of, tidied_list, tidied_stanza, tidied_stanzas }
+import ../layout { folding_of, tidied_list, tidied_stanzas }
 import ./quoting
 import ./reading_files { reads_back }
 
@@ -28,7 +28,7 @@ proof fn field_stays(field: Field, folding: Folding) {
   }
 }
 
-proof fn kind_of_file_stays(stanzas: [Stanza], style: Style) {
+proof fn folding_stays(stanzas: [Stanza], style: Style) {
   claim folding_of(tidied_stanzas(stanzas, style), style) == folding_of(stanzas, style)
 
   once = tidied_stanzas(stanzas, style)
@@ -64,7 +64,7 @@ pub proof fn copy_stays(input: [u8], style: Style) {
   once = tidied_stanzas(stanzas, style)
   twice = tidied_stanzas(once, style)
   reading_files.copy_reads_back(input, style)
-  kind_of_file_stays(stanzas, style)
+  folding_stays(stanzas, style)
   prove every i, stanza in stanzas {
     every j, field in stanza.fields { twice[i].fields[j] == once[i].fields[j] }
   } by {

@@ -1,6 +1,6 @@
 // What layout.order does to a list.
 import ../fields { ListKind }
-import ../format { DependencyList, Group }
+import ../format { DependencyList, Group, entries_for }
 import ../layout { comes_before, order }
 
 pub proof fn order_has_each_once(groups: [Group], count: Int, kind: ListKind) {
@@ -64,10 +64,6 @@ pub proof fn last_is_inserted(groups: [Group], count: Int, kind: ListKind) {
   claim layout.is_sorted(earlier, kind)
 
   order_is_sorted_and_stable(groups, count - 1, kind)
-}
-
-pub spec fn entries_for(package: [u8], groups: [Group]) -> [Group] {
-  groups.filter(group => group.package_name() == package)
 }
 
 proof fn goes_after_its_package(groups: [Group], new: Group, kind: ListKind, package: [u8]) {

@@ -4,9 +4,8 @@ import ../dependencies { Folding }
 import ../fields { ListKind }
 import ../format { Field, Group, Line, Stanza, last_owner, stanzas_so_far }
 import ../grammar { has_a_field, has_no_forbidden_line }
-import ../layout { comment_lines, field_lines, file_lines, stanza_lines }
+import ../layout { field_lines, file_lines, stanza_lines }
 import ./reading_files
-import ./reading_stanzas { are_writable_extras }
 
 spec fn is_allowed(field: Field) -> Bool {
   are_extras(field.rest) and (format.may_continue(field.name) or not field.is_continued())
