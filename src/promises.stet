@@ -1,6 +1,8 @@
-// What SPEC.md promises, from the bytes of a file to the bytes of its copy.
+// What SPEC.md promises, from the bytes of a file to the bytes of its copy, and then what README.md
+// adds to that. The promise that a forbidden continuation line is reported is on control.tidy.
+import ./additions { differ_only_at, gains_a_group, gains_a_line, same_lists_are_tidied }
 import ./control { Style }
-import ./format { Field, Line, Stanza, entries_for, read_list }
+import ./format { Field, Stanza, entries_for, read_list }
 import ./grammar
 import ./layout
 import ./proofs/added_group
@@ -9,12 +11,32 @@ import ./proofs/second_run
 import ./proofs/sorting
 import ./proofs/valid_copy
 
-// A list may change only in its spacing and the order of its groups. A group keeps its comments,
-// and its tokens in their order, so its alternatives keep theirs.
-spec fn is_same_list(a: Field, b: Field) -> Bool {
-  a.name == b.name
-    and is_permutation(read_list(a).groups, read_list(b).groups)
-    and read_list(a).comments_below == read_list(b).comments_below
+// ## Formatting the output again changes nothing
+
+pub proof fn second_run_changes_nothing(input: [u8], style: Style) {
+  claim if control.tidy(input, style) returns output { control.tidy(output, style) == output }
+
+  copy_is_accepted(input, style)
+  if format.is_readable(input) { second_run.copy_stays(input, style) }
+}
+
+// A copy is always accepted.
+pub proof fn copy_is_accepted(input: [u8], style: Style) {
+  claim if control.tidy(input, style) returns output { control.tidy(output, style) succeeds }
+
+  if grammar.is_valid(input) and is_utf8(layout.tidied(input, style)) {
+    valid_copy.copy_is_valid(input, style)
+  }
+}
+
+// ## Tidying never changes meaning
+
+pub proof fn meaning_is_kept(input: [u8], style: Style) {
+  claim if control.tidy(input, style) returns output {
+    has_same_meaning(format.read(output), format.read(input))
+  }
+
+  if format.is_readable(input) { reading_files.copy_reads_back(input, style) }
 }
 
 // Any field but a list that's tidied has to stay exactly as it is.
@@ -32,13 +54,12 @@ spec fn has_same_meaning(after: [Stanza], before: [Stanza]) -> Bool {
   }
 }
 
-// Tidying never changes meaning.
-pub proof fn meaning_is_kept(input: [u8], style: Style) {
-  claim if control.tidy(input, style) returns output {
-    has_same_meaning(format.read(output), format.read(input))
-  }
-
-  if format.is_readable(input) { reading_files.copy_reads_back(input, style) }
+// A list may change only in its spacing and the order of its groups. A group keeps its comments,
+// and its tokens in their order, so its alternatives keep theirs.
+spec fn is_same_list(a: Field, b: Field) -> Bool {
+  a.name == b.name
+    and is_permutation(read_list(a).groups, read_list(b).groups)
+    and read_list(a).comments_below == read_list(b).comments_below
 }
 
 // In a list that allows no alternatives, dpkg merges the entries for one package from left to
@@ -84,21 +105,7 @@ pub proof fn quoted_fields_stay(input: [u8], style: Style) {
   if format.is_readable(input) { reading_files.copy_reads_back(input, style) }
 }
 
-// Every dependency list in a copy is in order, unless it's one that's only checked.
-pub proof fn lists_are_sorted(input: [u8], style: Style) {
-  claim if control.tidy(input, style) returns output {
-    every i, stanza in format.read(output) {
-      every field in stanza.fields {
-        if format.is_tidied_list(format.read(input), i, field.name) {
-          format.list_kind(field.name) is some(kind)
-            and layout.is_sorted(read_list(field).groups, kind)
-        }
-      }
-    }
-  }
-
-  if format.is_readable(input) { reading_files.copy_reads_back(input, style) }
-}
+// ## Lines that dpkg would refuse
 
 // dpkg-deb can refuse a folded list, so tidying folds none that it would get to read. Those are a
 // binary package's own lists, and any that dpkg copies there. Unless --tall asks for it, none is
@@ -138,45 +145,32 @@ pub proof fn binary_control_is_never_tall(input: [u8]) {
   }
 }
 
-pub spec fn uncommented(lines: [Line]) -> [Line] { lines.filter(line => line is not :comment(_)) }
-
-// Says whether leaving out one item makes the lists equal.
-pub spec fn has_one_more<T: Exact>(more: [T], fewer: [T]) -> Bool {
-  any at in 0..more.size { more[..at] + more[at + 1..] == fewer }
-}
-
-pub spec fn gains_a_line(after: [Line], before: [Line]) -> Bool {
-  has_one_more(uncommented(after), uncommented(before))
-}
-
-// The new group may be anywhere, and the list's comments may differ in any way.
-pub spec fn gains_a_group(after: Field, before: Field) -> Bool {
-  after.name == before.name
-    and format.list_kind(before.name) is not none
-    and has_one_more(
-      read_list(after).groups.map(group => group.tokens),
-      read_list(before).groups.map(group => group.tokens),
-    )
-}
-
-// Says whether the files differ only in field j of stanza i.
-pub spec fn differ_only_at(after: [Stanza], before: [Stanza], i: Int, j: Int) -> Bool {
-  after.size == before.size
-    and 0 <= i < before.size
-    and (every k in 0..before.size { k == i or after[k] == before[k] })
-    and after[i].comments == before[i].comments
-    and after[i].fields.size == before[i].fields.size
-    and 0 <= j < before[i].fields.size
-    and every k in 0..before[i].fields.size { k == j or after[i].fields[k] == before[i].fields[k] }
-}
-
-// This is false if a list is quoted in one of the files, and not in the other.
-pub spec fn same_lists_are_tidied(after: [Stanza], before: [Stanza]) -> Bool {
-  every i, stanza in before {
-    every field in stanza.fields {
-      format.is_tidied_list(after, i, field.name) == format.is_tidied_list(before, i, field.name)
+// A line of only white space is reported unless it's just spaces and tabs, whatever is above it.
+pub proof fn false_blanks_are_reported(input: [u8], style: Style) {
+  claim every index, text in format.without_byte_order_mark(input.utf8_lossy()).line_list() {
+    if format.is_false_blank(text) {
+      control.tidy(input, style) fails control.Rejected { problems }
+        and any problem in problems { problem.line == index + 1 }
     }
   }
+}
+
+// ## How lists are laid out
+
+// Every dependency list in a copy is in order, unless it's one that's only checked.
+pub proof fn lists_are_sorted(input: [u8], style: Style) {
+  claim if control.tidy(input, style) returns output {
+    every i, stanza in format.read(output) {
+      every field in stanza.fields {
+        if format.is_tidied_list(format.read(input), i, field.name) {
+          format.list_kind(field.name) is some(kind)
+            and layout.is_sorted(read_list(field).groups, kind)
+        }
+      }
+    }
+  }
+
+  if format.is_readable(input) { reading_files.copy_reads_back(input, style) }
 }
 
 // Comments aside, adding a group to a tall list adds one line to the copy, and changes no other.
@@ -197,31 +191,4 @@ pub proof fn added_group_adds_one_line(before: [u8], after: [u8], i: Int, j: Int
   if format.is_readable(before) { reading_files.copy_reads_back(before, :tall) }
   if format.is_readable(after) { reading_files.copy_reads_back(after, :tall) }
   added_group.copy_gains_a_line(has, had, i, j)
-}
-
-// A line of only white space is reported unless it's just spaces and tabs, whatever is above it.
-pub proof fn false_blanks_are_reported(input: [u8], style: Style) {
-  claim every index, text in format.without_byte_order_mark(input.utf8_lossy()).line_list() {
-    if format.is_false_blank(text) {
-      control.tidy(input, style) fails control.Rejected { problems }
-        and any problem in problems { problem.line == index + 1 }
-    }
-  }
-}
-
-// A copy is always accepted.
-pub proof fn copy_is_accepted(input: [u8], style: Style) {
-  claim if control.tidy(input, style) returns output { control.tidy(output, style) succeeds }
-
-  if grammar.is_valid(input) and is_utf8(layout.tidied(input, style)) {
-    valid_copy.copy_is_valid(input, style)
-  }
-}
-
-// Formatting the output again changes nothing.
-pub proof fn second_run_changes_nothing(input: [u8], style: Style) {
-  claim if control.tidy(input, style) returns output { control.tidy(output, style) == output }
-
-  copy_is_accepted(input, style)
-  if format.is_readable(input) { second_run.copy_stays(input, style) }
 }

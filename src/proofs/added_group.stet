@@ -1,10 +1,10 @@
 // A tall list that gains a group gains one line, and so does its file.
+import ../additions {
+  differ_only_at, gains_a_group, gains_a_line, has_one_more, same_lists_are_tidied, uncommented,
+}
 import ../fields { ListKind }
 import ../format { DependencyList, Field, Group, Line, Stanza, read_list }
 import ../layout { comment_lines, field_lines, file_lines, stanza_lines }
-import ../promises {
-  differ_only_at, gains_a_group, gains_a_line, has_one_more, same_lists_are_tidied, uncommented,
-}
 import ./sorting { in_order, inserted, place }
 
 // A group's place and its line depend only on its tokens.
