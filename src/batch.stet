@@ -7,24 +7,13 @@ import io
 import system
 import ./control { Style }
 import ./names
+import ./outcomes { Outcome }
 import ./problems
 import ./search { Found }
 
 const context_lines = 3
 
 pub type Mode = check | diff | write
-
-// How handling a file ended. A run exits with the code of the last of these that any file had.
-table Outcome | exit_code: u8 {
-  fine        | 0
-  untidy      | 3
-  mistakes    | 1
-  failed      | 2
-}
-
-fn worse_of(a: Outcome, b: Outcome) -> Outcome {
-  if Int(a) >= Int(b) { a } else { b }
-}
 
 fn report_failure(name: Str, reason: system.FsError) -> Outcome {
   Log.line("controlfmt: {io.Error { path: name, reason }}")
@@ -39,19 +28,6 @@ fn copy_if_untidy(input: [u8], style: Style) -> Text? {
 
   tidied = control.tidy(input, style)
   if tidied.bytes == input { none } else { tidied }
-}
-
-// Prints what there is to say about a file, and returns `outcome` unless that fails.
-fn print(name: Str, output: [u8], outcome: Outcome) -> Outcome {
-  claim (result == outcome and io.printed() == output)
-    or (result == :failed and io.with_stdout failed _)
-
-  io.with_stdout(add => add(output)) catch e {
-    Log.line("controlfmt: the output is incomplete, at {name}: {e}")
-    return :failed
-  }
-
-  outcome
 }
 
 // Reads standard input if there's no path.
@@ -90,7 +66,7 @@ fn preview(mode: Mode, style: Style, name: Str, path: Path?) -> Outcome {
     names.line(name)
   }
 
-  print(name, output, :untidy)
+  outcomes.print(output, :untidy, name)
 }
 
 fn rewrite(style: Style, name: Str, path: Path) -> Outcome {
@@ -133,7 +109,7 @@ fn rewrite(style: Style, name: Str, path: Path) -> Outcome {
   input = original.bytes else fail io.error(path, :missing)
   tidied = copy_if_untidy(input, style) else return :fine
   original.replace_if_unchanged(path, tidied)
-  print(name, names.line(name), :fine)
+  outcomes.print(names.line(name), :fine, name)
 }
 
 // Fails if the file has mistakes, or can't be read or written.
@@ -190,8 +166,7 @@ fn handle(mode: Mode, style: Style, found: Found) -> Outcome {
   }
 }
 
-// Returns the exit code.
-pub fn run(mode: Mode, style: Style, paths: [cli.FileOrDash]) -> u8 {
+pub fn run(mode: Mode, style: Style, paths: [cli.FileOrDash]) -> Outcome {
   // Everything that's found is handled, whatever became of the rest.
   claim any search.find_all(given) returned all {
     given == paths
@@ -201,13 +176,13 @@ pub fn run(mode: Mode, style: Style, paths: [cli.FileOrDash]) -> u8 {
 
   claim result
     == if handle returned :failed {
-      2
+      Outcome.failed
     } else if handle returned :mistakes {
-      1
+      Outcome.mistakes
     } else if handle returned :untidy {
-      3
+      Outcome.untidy
     } else {
-      0
+      Outcome.fine
     }
 
   var worst = Outcome.fine
@@ -216,8 +191,8 @@ pub fn run(mode: Mode, style: Style, paths: [cli.FileOrDash]) -> u8 {
     invariant handle.calls.size == index
     invariant every done in to_handle[..index] { handle(mode, style, done) called }
 
-    worst = worse_of(worst, handle(mode, style, found))
+    worst = outcomes.worse_of(worst, handle(mode, style, found))
   }
 
-  worst.exit_code
+  worst
 }

@@ -9,6 +9,7 @@ import io
 import ./batch
 import ./control { Style }
 import ./names
+import ./outcomes { Outcome }
 import ./problems
 
 // Checks a Debian control file, and prints a copy with its dependency lists tidied.
@@ -81,32 +82,20 @@ fn read_input(file: cli.FileOrDash?) -> List<u8> {
   reader.read_all()
 }
 
-// Returns the exit code.
-fn print(output: Str) -> u8 {
-  claim (result == 0 and io.printed() == output.bytes and Log.line never called)
-    or (result == 2 and io.with_stdout failed _ and Log.line called)
-
-  io.with_stdout(add => add(output)) catch e {
-    return io.report(2, "controlfmt: the output is incomplete: {e}")
-  }
-
-  0
-}
-
-// Prints the copy or the mistakes, and returns the exit code.
-fn respond(style: Style, name: Str, input: [u8]) -> u8 {
+// Prints the copy or the mistakes.
+fn respond(style: Style, name: Str, input: [u8]) -> Outcome {
   // Unless writing fails, what's printed is the whole copy and nothing else.
   claim if control.tidy(input, style) returns tidied {
-    if result == 0 {
+    if result == :fine {
       io.printed() == tidied.bytes and Log.line never called
     } else {
-      result == 2 and io.with_stdout failed _
+      result == :failed and io.with_stdout failed _
     }
   }
 
   // A file that's rejected gets all of its mistakes, and no copy.
   claim if control.tidy(input, style) fails control.Rejected { problems: found } {
-    result == 1
+    result == :mistakes
       and io.printed() == "".bytes
       and problems.report.calls.size == 1
       and problems.report(name, found) called
@@ -114,36 +103,51 @@ fn respond(style: Style, name: Str, input: [u8]) -> u8 {
 
   output = control.tidy(input, style) catch rejected {
     problems.report(name, rejected.problems)
-    return 1
+    return :mistakes
   }
 
-  print(output)
+  outcomes.print(output, :fine)
 }
 
-// What the command does with no option, or just --tall. Returns the exit code.
-fn print_copy(style: Style, file: cli.FileOrDash?) -> u8 {
+// What the command does with no option, or just --tall.
+fn print_copy(style: Style, file: cli.FileOrDash?) -> Outcome {
   // Only a file that was accepted gets a copy, and only one that wasn't gets a list of mistakes.
   claim before io.with_stdout(_) { control.tidy returned _ }
   claim before problems.report(_, _) { not (control.tidy returned _) }
 
   // The input that's named is read.
-  claim read_input(file) called and if read_input failed _ { result == 2 }
+  claim read_input(file) called and if read_input failed _ { result == :failed }
 
-  // What was read gets one response, which is all that's printed, and gives the exit code.
+  // What was read gets one response, which is all that's printed, and gives the outcome.
   claim after read_input(_) returned input { respond(style, _, input) returned result }
   claim respond.calls.size <= 1
   claim never uses io.with_stdout except [respond]
 
-  input = read_input(file) catch e { return io.report(2, "controlfmt: {e}") }
+  input = read_input(file) catch e {
+    Log.line("controlfmt: {e}")
+    return :failed
+  }
+
   name = if file?.file() is some(named) { named.text() } else { names.standard_input }
   respond(style, name, input)
 }
 
-fn print_help(help: [LogLine]) -> u8 {
-  claim result == 0 or (result == 2 and Log.line called)
-  claim (result == 2) == (io.with_stdout failed _)
+fn print_help(help: [LogLine]) -> Outcome {
+  claim result == :fine or (result == :failed and Log.line called)
+  claim (result == :failed) == (io.with_stdout failed _)
 
-  print(help.map(line => "{line}\n").join(""))
+  outcomes.print(help.map(line => "{line}\n").join(""), :fine)
+}
+
+// The exit codes that the help gives. The claims go by this, so that a slip in Outcome's table
+// doesn't change them.
+spec fn promised_code(outcome: Outcome) -> Int {
+  match outcome {
+    :failed => 2
+    :mistakes => 1
+    :untidy => 3
+    :fine => 0
+  }
 }
 
 fn main() -> u8 {
@@ -152,13 +156,15 @@ fn main() -> u8 {
   claim cli.read called
   claim after cli.read<Options>(_) returned options {
     if options.mode() is some(mode) {
-      batch.run(mode, options.style(), options.files) returned result
+      batch.run(mode, options.style(), options.files) returned _
     } else {
-      print_copy(options.style(), options.files.first()) returned result
+      print_copy(options.style(), options.files.first()) returned _
     }
   }
 
-  claim after print_help(_) returned code { code == result }
+  claim after batch.run(_, _, _) returned outcome { result == promised_code(outcome) }
+  claim after print_copy(_, _) returned outcome { result == promised_code(outcome) }
+  claim after print_help(_) returned outcome { result == promised_code(outcome) }
   claim print_copy.calls.size + batch.run.calls.size + print_help.calls.size <= 1
   claim never uses Stdout except [io.with_stdout, cli.read, cli.report]
   claim never uses io.with_stdout except [print_copy, batch.run, print_help]
@@ -186,9 +192,9 @@ fn main() -> u8 {
   }
 
   options = cli.read<Options>("controlfmt", prints_help: false) catch e {
-    return if e.reason == :help { print_help(e.help) } else { cli.report(e) }
+    return if e.reason == :help { print_help(e.help).exit_code } else { cli.report(e) }
   }
 
-  mode = options.mode() else return print_copy(options.style(), options.files.first())
-  batch.run(mode, options.style(), options.files)
+  mode = options.mode() else return print_copy(options.style(), options.files.first()).exit_code
+  batch.run(mode, options.style(), options.files).exit_code
 }

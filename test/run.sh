@@ -53,7 +53,8 @@ check_lost_output() {
   code=0
   "$PROGRAM" "$@" 2> err || code=$?
   test "$code" = 2
-  grep -q '^controlfmt: the output is incomplete' err
+  case $1 in --check | --diff | --write) place=', at untidy' ;; *) place= ;; esac
+  grep -q "^controlfmt: the output is incomplete$place: " err
 }
 for option in --check --diff --write --tall '' --help -h; do
   if [ -w /dev/full ]; then check_lost_output $option untidy > /dev/full; fi
