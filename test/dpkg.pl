@@ -4,13 +4,12 @@
 # could pass for a blank one, or else the files that are its arguments.
 use strict;
 use warnings;
-use File::Basename;
+use FindBin;
+use lib $FindBin::Bin;
+use Helpers qw(for_each_copy save skip);
 
-unless (eval { require Dpkg::Control::HashCore; require Dpkg::Deps; 1 }) {
-    open my $skip, '>', $ENV{SKIP_FILE} or die "dpkg's Perl modules aren't installed\n";
-    print $skip "dpkg's Perl modules aren't installed\n";
-    exit 0;
-}
+eval { require Dpkg::Control::HashCore; require Dpkg::Deps; 1 }
+    or skip("dpkg's Perl modules aren't installed");
 
 my $list_field = qr/^(?:(?:Pre-)?Depends|Recommends|Suggests|Enhances|Breaks|Conflicts|Replaces
     |Provides|(?:Static-)?Built-Using|Build-(?:Depends|Conflicts)(?:-Arch|-Indep)?)$/xi;
@@ -23,8 +22,10 @@ sub list_meaning {
     return join ', ', sort map { $_->output } $list->get_deps;
 }
 
+# Takes a path, or a reference to a text.
 sub meaning {
-    my ($handle) = @_;
+    my ($source) = @_;
+    open my $handle, '<', $source or die "$source: $!\n";
     my $text = '';
     while ((my $stanza = Dpkg::Control::HashCore->new)->parse($handle, 'input')) {
         for my $name (keys %$stanza) {
@@ -63,9 +64,7 @@ sub respaced_lists {
 sub check_false_blanks {
     for my $line (map { ($_, " $_", "\t$_ $_") } map { chr } 0 .. 32, 127, 0x85, 0xa0) {
         my $text = "Package: a\nDescription: x\n y\n$line\nSection: z\n";
-        open my $file, '>', 'false_blank' or die "false_blank: $!\n";
-        print $file $text;
-        close $file or die "false_blank: $!\n";
+        save('false_blank', $text);
 
         my $copy = `"\$PROGRAM" false_blank 2> /dev/null`;
         next if $? >> 8 == 1;
@@ -77,23 +76,18 @@ sub check_false_blanks {
     }
 }
 
-my @files = @ARGV ? @ARGV : (dirname($0) . '/../example/control');
+my @files = @ARGV ? @ARGV : ("$FindBin::Bin/../example/control");
 if (not @ARGV) {
     check_false_blanks();
     system('dpkg-query --status > installed') == 0 or die "dpkg-query failed\n";
-    open my $respaced, '>', 'respaced' or die "respaced: $!\n";
-    print $respaced respaced_lists();
-    close $respaced or die "respaced: $!\n";
+    save('respaced', respaced_lists());
     push @files, 'installed', 'respaced';
 }
 
 for my $file (@files) {
-    open my $before, '<', $file or die "$file: $!\n";
-    my $meaning = meaning($before);
-    for my $arguments ([$file], ['--tall', $file]) {
-        open my $after, '-|', $ENV{PROGRAM}, @$arguments or die "can't run the program: $!\n";
-        my $is_same = $meaning eq meaning($after);
-        close $after or die "@$arguments was refused\n";
-        $is_same or die "@$arguments means something else after tidying\n";
-    }
+    my $meaning = meaning($file);
+    for_each_copy($file, sub {
+        my ($copy, $style) = @_;
+        meaning(\$copy) eq $meaning or die "the $style copy of $file means something else\n";
+    });
 }

@@ -4,12 +4,12 @@
 # starts in an empty folder.
 use strict;
 use warnings;
+use FindBin;
+use lib $FindBin::Bin;
+use Helpers qw(for_each_copy save skip);
 
-unless (eval { require Dpkg::Control; require Dpkg::Deps; 1 }) {
-    open my $skip, '>', $ENV{SKIP_FILE} or die "dpkg's Perl modules aren't installed\n";
-    print $skip "dpkg's Perl modules aren't installed\n";
-    exit 0;
-}
+eval { require Dpkg::Control; require Dpkg::Deps; 1 }
+    or skip("dpkg's Perl modules aren't installed");
 
 # The other packages' bytes sort among foo's.
 my @exact = ('foo', 'foo (= 1)', 'foo (= 2)', 'foo:any', 'foo:i386 (= 1)', 'foo [amd64]',
@@ -40,21 +40,19 @@ sub check_lists {
     my @lists = (@pairs, map { my $pair = $_; map { "$pair, $_" } @entries } @pairs);
     my @expected = map { built($name, $_) } @lists;
 
-    open my $file, '>', 'control' or die "control: $!\n";
-    print $file "Source: s\n", map { "\n$name: $_\n" } @lists;
-    close $file or die "control: $!\n";
-
-    for my $options ([], ['--tall']) {
-        open my $copy, '-|', $ENV{PROGRAM}, @$options, 'control' or die "can't run it: $!\n";
-        Dpkg::Control::HashCore->new->parse($copy, 'copy');
+    save('control', join '', "Source: s\n", map { "\n$name: $_\n" } @lists);
+    for_each_copy('control', sub {
+        my ($copy, $style) = @_;
+        open my $handle, '<', \$copy or die "$!\n";
+        Dpkg::Control::HashCore->new->parse($handle, 'copy');
         for my $index (0 .. $#lists) {
-            (my $stanza = Dpkg::Control::HashCore->new)->parse($copy, 'copy');
+            (my $stanza = Dpkg::Control::HashCore->new)->parse($handle, 'copy');
             my $built = built($name, $stanza->{$name});
             $built eq $expected[$index]
-                or die "$name: $lists[$index] builds $expected[$index], and its copy $built\n";
+                or die "$name: $lists[$index] builds $expected[$index], ",
+                    "and its $style copy $built\n";
         }
-        close $copy or die "the lists for $name were refused\n";
-    }
+    });
 }
 
 check_lists($_, @exact) for qw(Provides Built-Using Static-Built-Using);

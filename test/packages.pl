@@ -4,19 +4,12 @@
 use strict;
 use warnings;
 use File::Path qw(make_path);
+use FindBin;
+use lib $FindBin::Bin;
+use Helpers qw(for_each_copy save skip);
 
-if (system('{ dpkg-deb --version && dpkg-gencontrol --version; } > /dev/null 2>&1') != 0) {
-    open my $skip, '>', $ENV{SKIP_FILE} or die "dpkg-dev isn't installed\n";
-    print $skip "dpkg-dev isn't installed\n";
-    exit 0;
-}
-
-sub save {
-    my ($path, $text) = @_;
-    open my $file, '>', $path or die "$path: $!\n";
-    print $file $text;
-    close $file or die "$path: $!\n";
-}
+system('{ dpkg-deb --version && dpkg-gencontrol --version; } > /dev/null 2>&1') == 0
+    or skip("dpkg-dev isn't installed");
 
 # Returns what a command prints, and dies if it fails.
 sub run {
@@ -70,12 +63,12 @@ sub built_from {
 sub check_same_package {
     my ($path, $text) = @_;
     my $before = built_from($path, $text);
-    my %copies = map { $_ => run("\"\$PROGRAM\" $_ $path") } '', '--tall';
-    for my $option (sort keys %copies) {
-        my $which = "the copy ($option) of:\n$text";
-        my $after = eval { built_from($path, $copies{$option}) } // die "$@for $which";
+    for_each_copy($path, sub {
+        my ($copy, $style) = @_;
+        my $which = "the $style copy of:\n$text";
+        my $after = eval { built_from($path, $copy) } // die "$@for $which";
         $before eq $after or die "another package is built from $which";
-    }
+    });
 }
 
 # A copy builds the same package as its file, whatever its lists' widths and line breaks.

@@ -1,5 +1,6 @@
 #!/bin/sh
-# Runs the built program, $PROGRAM, on the example and on large files. It starts in an empty folder.
+# Runs the built program, $PROGRAM, on the example, on large files, and with an output that's full
+# or closed. It starts in an empty folder.
 set -eu
 
 example=$(dirname "$0")/../example

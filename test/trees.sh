@@ -88,14 +88,6 @@ cmp large limited/large
 cmp limited/small copies/plain/debian/control
 test "$(ls -A limited | xargs)" = 'large small'
 
-# A list that couldn't be printed is a failure, and not just an untidy tree.
-if [ -w /dev/full ]; then
-  code=0
-  "$PROGRAM" --check old > /dev/full 2> err || code=$?
-  test "$code" = 2
-  grep -q '^controlfmt: the output is incomplete' err
-fi
-
 # A team's tree of 2,000 packages.
 seq -f 'team/p%04g/debian' 2000 | xargs mkdir -p
 seq -f 'team/p%04g/debian/control' 2000 > listed
