@@ -1,5 +1,4 @@
 // Turns a control file's bytes into a tidied copy, or into a list of all that's wrong with it.
-import ./continuations
 import ./dependencies
 import ./format
 import ./grammar
@@ -8,6 +7,7 @@ import ./lines
 import ./plans { Plan, Treatment }
 import ./problems { Problem }
 import ./stanzas { Field, Stanza }
+import ./syntax
 
 // The problems are in the order of their lines.
 pub data Rejected { problems: List<Problem> }
@@ -43,17 +43,7 @@ pub fn tidy(input: [u8], style: Style = :compact) -> Text {
 
   text = input.utf8_lossy()
   all_lines = lines.split(text)
-  var found =
-    lines.check_encoding(input) + lines.check_syntax(all_lines) + continuations.check(all_lines)
-
-  // check_syntax has the false blanks, and continuations.check has the other forbidden lines.
-  prove every index, line in all_lines {
-    if format.is_forbidden(source_lines, index) {
-      line is :false_blank(_, _)
-        or (line is :continuation(_) and not format.may_be_continued(source_lines[..index]))
-    }
-  }
-
+  var found = lines.check_encoding(input) + syntax.check(all_lines)
   output = tidy_stanzas(stanzas.group(all_lines), style, edit found)
 
   if found.is_empty() and not all_lines.any(line => line is :field(_, _)) {

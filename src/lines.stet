@@ -28,13 +28,11 @@ pub spec fn Line.meaning(self) -> format.Line {
   }
 }
 
-// What's wrong with this line, whatever is around it.
-fn Line.mistake(self) -> Reason? {
-  match self {
-    :false_blank(_, _) => :false_blank
-    :unreadable(reason) => reason
-    :blank | :comment(_) | :field(_, _) | :continuation(_) => none
-  }
+// An indented false blank has the same meaning as a continuation, so only its text tells them
+// apart.
+pub spec fn Line.is_well_formed(self) -> Bool {
+  :continuation(text) = @meaning() else return true
+  (self is :false_blank(_, _)) == format.is_false_blank(text)
 }
 
 fn is_field_name(name: Str) -> Bool {
@@ -64,11 +62,7 @@ fn classify(text: Str) -> Line {
 // The line at index i is line number i + 1.
 pub fn split(text: Str) -> List<Line> {
   claim result.map(line => line.meaning()) == format.read_lines(text)
-  claim every line in result {
-    if line.meaning() is :continuation(kept) {
-      (line is :false_blank(_, _)) == format.is_false_blank(kept)
-    }
-  }
+  claim every line in result { line.is_well_formed() }
 
   text.lines().map(line => classify(line))
 }
@@ -93,22 +87,6 @@ pub fn check_encoding(input: [u8]) -> List<Problem> {
     }
 
     start += bytes.size + 1
-  }
-
-  problems
-}
-
-pub fn check_syntax(lines: [Line]) -> List<Problem> {
-  claim result.is_empty() == every line in lines { line is not :unreadable(_) | :false_blank(_, _) }
-  claim every index, line in lines {
-    if line is :unreadable(_) | :false_blank(_, _) {
-      any problem in result { problem.line == index + 1 }
-    }
-  }
-
-  var problems = List<Problem>()
-  for index, line in lines {
-    if line.mistake() is some(reason) { problems.push(Problem { line: index + 1, reason }) }
   }
 
   problems

@@ -1,4 +1,4 @@
-// Finds the continuation lines that aren't allowed.
+// Finds the lines that can't be read, the false blanks and the forbidden continuation lines.
 import ./fields
 import ./format
 import ./lines { Line }
@@ -19,29 +19,38 @@ fn refusal(owner: Line) -> Reason? {
   }
 }
 
+spec fn is_mistake(source_lines: [format.Line], index: Int) -> Bool {
+  source_lines.get(index) is some(:unreadable) or format.is_forbidden(source_lines, index)
+}
+
 pub fn check(all_lines: [Line]) -> List<Problem> {
-  // Every continuation line with nothing that it may continue is reported, and no other line is.
+  proved require every line in all_lines { line.is_well_formed() }
+
+  // Every line that's unreadable or forbidden is reported, and no other line is.
   spec source_lines = all_lines.map(line => line.meaning())
-  claim every index, line in all_lines {
-    if line is :continuation(_) and not format.may_be_continued(source_lines[..index]) {
+  claim every index in 0..all_lines.size {
+    if is_mistake(source_lines, index) {
       any problem in result { problem.line == index + 1 }
     }
   }
 
-  claim every problem in result { format.is_forbidden(source_lines, problem.line - 1) }
+  claim every problem in result { is_mistake(source_lines, problem.line - 1) }
 
   var problems = List<Problem>(), current = refusal(:blank)
   for index, line in all_lines {
     invariant (current is none) == format.may_be_continued(source_lines[..index])
 
     match line {
-      :comment(_) | :false_blank(_, is_indented: true) => {}  // These don't end a field.
+      :unreadable(reason) => problems.push(Problem { line: index + 1, reason })
+      :false_blank(_, _) => problems.push(Problem { line: index + 1, reason: :false_blank })
       :continuation(_) => if current is some(reason) {
         problems.push(Problem { line: index + 1, reason })
       }
-      :blank | :field(_, _) | :unreadable(_) | :false_blank(_, is_indented: false) =>
-        current = refusal(line)
+      :blank | :comment(_) | :field(_, _) => {}
     }
+
+    stays_in_field = line is :comment(_) | :continuation(_) | :false_blank(_, is_indented: true)
+    if not stays_in_field { current = refusal(line) }
   }
 
   problems
