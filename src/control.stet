@@ -72,7 +72,6 @@ fn tidy_stanzas(all_stanzas: [Stanza], style: Style, edit found: List<Problem>) 
   plan = Plan(all_stanzas, style)
   var output = ""
   for index in 0..all_stanzas.size {
-    invariant (old found).is_prefix_of(found)
     invariant if is_in_line_order {
       (found.size == old found.size)
         == every each in all_stanzas[..index] { grammar.is_valid_stanza(each.meaning()) }
